@@ -1,0 +1,36 @@
+// A Session runs the view with no terminal.
+import extra/tui { Frame }
+
+type Player { app: App, session: ui.Session }
+
+fn Player.new(columns: Int = 80, rows: Int = 24) -> Player {
+  Player { app: App.new(1, room_in(columns, rows)), session: ui.Session.new((columns, rows)) }
+}
+
+fn Player.frame(edit self) -> Frame {
+  @session.render((edit provider) => with ui.View = edit provider { show(edit @app) })
+}
+
+// Returns the text on the screen after these keys.
+fn Player.press(edit self, keys: Str) -> Text {
+  @session.send_keys(keys, uses_alt: false)
+  @frame().text()
+}
+
+test "s scatters new cells, on a grid that fits the window" {
+  var player = Player.new()
+  first = player.app.grid
+  expect player.press("").contains("{first.population()} alive")
+  _ = player.press("s")
+  expect player.app.grid != first
+
+  player.session.resize((100, 30))
+  _ = player.press("s")
+  expect (player.app.grid.width, player.app.grid.height) == room_in(100, 30)
+}
+
+test "a screen of any size can be drawn" (columns: u8, rows: u8) {
+  var player = Player.new()
+  player.session.resize((Int(columns), Int(rows)))
+  _ = player.frame()
+}
