@@ -1,5 +1,7 @@
 // A rectangle of cells whose edges wrap around.
 import random { Rng }
+import ./automaton { becomes, carries_on, lives }
+import ./rule { Rule }
 
 pub type Side = Size where it >= 1
 pub type Percent = Int where 0 <= it <= 100
@@ -59,4 +61,46 @@ pub fn Grid.flip(edit self, cell: Cell) {
   }
 
   @rows[cell.y][cell.x] = not @rows[cell.y][cell.x]
+}
+
+fn Grid.will_live(self, rule: Rule, x: Size, y: Size) -> Bool {
+  require x < @width, y < @height
+  claim result == lives(self, rule, 1, x, y)
+
+  left = if x > 0 { x - 1 } else { @width - 1 }
+  right = if x + 1 < @width { x + 1 } else { 0 }
+  above = @rows[if y > 0 { y - 1 } else { @height - 1 }]
+  row = @rows[y]
+  below = @rows[if y + 1 < @height { y + 1 } else { 0 }]
+  neighbors = Int(above[left])
+    + Int(above[x])
+    + Int(above[right])
+    + Int(row[left])
+    + Int(row[right])
+    + Int(below[left])
+    + Int(below[x])
+    + Int(below[right])
+  if row[x] { rule.survival[neighbors] } else { rule.birth[neighbors] }
+}
+
+pub fn Grid.next(self, rule: Rule) -> Grid {
+  claim becomes(self, rule, 1, result)
+
+  rows = List.filled_by(@height, y => List.filled_by(@width, x => @will_live(rule, x, y)))
+  Grid { width: @width, height: @height, rows }
+}
+
+pub fn Grid.after(self, rule: Rule, steps: Size) -> Grid {
+  claim becomes(self, rule, steps, result)
+
+  var grid = self
+  for done in 0..steps {
+    invariant becomes(self, rule, done, grid)
+
+    next = grid.next(rule)
+    proof carries_on(self, rule, done, grid, 1, next)
+    grid = next
+  }
+
+  grid
 }

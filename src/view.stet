@@ -10,8 +10,12 @@ const other_rows = 2
 const min_side = 16
 
 table action_for(key: Key) -> Action? {
-  :char('s') => :scatter
-  else       => none
+  :char('s')               => :scatter
+  :char(' ')               => :run_or_pause
+  :char('.')               => :step
+  :char('-')               => :slower
+  :char('+') or :char('=') => :faster
+  else                     => none
 }
 
 // Returns the size of grid that fills the board in a window of this size.
@@ -28,11 +32,12 @@ pub fn show(edit app: App) {
   })
 
   if ui.is_pressed(:char('q')) { ui.quit() }
+  if app.is_running and ui.every("tick", 1s / app.speed()) { app.tick() }
 
   ui.with_size((columns, rows) => {
     app.room = room_in(columns, rows)
     ui.label("One Cell Changed   {app.grid.population()} alive", style: Style { bold: true })
     ui.canvas((edit frame) => board.draw(edit frame, app))
-    ui.label("s scatter  q quit")
+    ui.label("space run  . step  s scatter  q quit")
   })
 }

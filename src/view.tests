@@ -1,5 +1,6 @@
 // A Session runs the view with no terminal.
 import extra/tui { Frame }
+import ./rule { life }
 
 type Player { app: App, session: ui.Session }
 
@@ -15,6 +16,29 @@ fn Player.frame(edit self) -> Frame {
 fn Player.press(edit self, keys: Str) -> Text {
   @session.send_keys(keys, uses_alt: false)
   @frame().text()
+}
+
+// Lets the time pass in small steps, as the event loop would.
+fn Player.wait(edit self, time: Duration) -> Text {
+  for _ in 0..time.ms() / 25 {
+    @session.advance(25ms)
+    _ = @frame()
+  }
+
+  @frame().text()
+}
+
+test "Space runs and pauses, at the chosen speed" {
+  var player = Player.new()
+  start = player.app.grid
+  _ = player.press(" ")
+  _ = player.wait(1s)
+  _ = player.press(" ")
+  _ = player.wait(1s)
+  expect player.app.grid == start.after(life, 10)
+  _ = player.press("+++++ ")
+  _ = player.wait(1s)
+  expect player.app.grid == start.after(life, 50)
 }
 
 test "s scatters new cells, on a grid that fits the window" {
