@@ -9,12 +9,12 @@ table Look | color: Color {
 }
 
 fn look(app: App, cell: Cell) -> Look {
-  if app.grid.is_alive(cell) { :alive } else { :dead }
+  if app.history.now.value.is_alive(cell) { :alive } else { :dead }
 }
 
 // Each character shows two cells, one above the other, which makes them about square.
 pub fn draw(edit frame: Frame, app: App) {
-  grid = app.grid
+  grid = app.history.now.value
   for row in 0..min(frame.rows, grid.height.ceil_div(2)) {
     for x in 0..min(frame.columns, grid.width) {
       below = Cell { x, y: 2 * row + 1 }

@@ -6,7 +6,11 @@ import tasks
 import extra/tui
 
 // Each step is some keys to type, and the text that the screen should then come to show.
-const steps: List<(Text, Text)> = [("", "One Cell Changed")]
+const steps: List<(Text, Text)> = [
+  ("", "One Cell Changed"),
+  (">".repeat(100), "generation 1000 "),
+  ("<,", "generation 989 "),
+]
 
 // Plays the program's output on `screen`, which is a terminal emulator, until that shows `text`.
 fn wait_for(terminal: net.Conn, edit screen: tui.Pane, text: Str) {
