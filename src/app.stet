@@ -1,7 +1,7 @@
 // The state of the game, and what the player can do to it. It knows nothing about the screen.
 import random { Rng }
-import ./grid { Grid, Percent, Side }
-import ./history { History }
+import ./experiment { Experiment }
+import ./grid { Cell, Grid, Percent, Side }
 import ./rule { life }
 
 pub type Action =
@@ -11,12 +11,18 @@ pub type Action =
   | step_back
   | jump
   | jump_back
-  | go_to_start
+  | go_back
   | slower
   | faster
+  | move(right: i8, down: i8)
+  | flip
+  | undo_flip
+  | change_lens
+  | zoom
   | scatter
 
 pub type Motion = paused | running | rewinding
+pub type Lens = both | old_only | new_only
 
 // These are in generations per second.
 const speeds = [2, 5, 10, 20, 40]
@@ -29,15 +35,18 @@ pub data App {
   rng: Rng,
   // The width and height of the next scatter, which are what fits the window.
   room: (Side, Side),
-  history: History,
+  experiment: Experiment,
+  cursor: Cell,
   motion: Motion = :paused,
   gear: Gear = 2,
+  lens: Lens = :both,
+  is_close_up: Bool = false,
 }
 
 pub fn App.new(seed: Int, room: (Side, Side)) -> App {
   var rng = random.new(seed)
   grid = Grid.scattered(room.0, room.1, density, edit rng)
-  App { rng, room, history: History.new(grid, life) }
+  App { rng, room, cursor: grid.center(), experiment: Experiment.new(grid, life) }
 }
 
 pub fn App.apply(edit self, action: Action) {
@@ -48,10 +57,18 @@ pub fn App.apply(edit self, action: Action) {
     :step_back => @pause_after(-1)
     :jump => @pause_after(jump_size)
     :jump_back => @pause_after(-jump_size)
-    :go_to_start => @pause_after(-@history.generation)
+    :go_back => @go_back()
     :slower => @gear = max(@gear - 1, 0)
     :faster => @gear = min(@gear + 1, speeds.size - 1)
-    :scatter => @history = History.new(Grid.scattered(@room.0, @room.1, density, edit @rng), life)
+    :move(right, down) => {
+      @cursor = @experiment.old_grid().moved(@cursor, right, down)
+      @motion = :paused
+    }
+    :flip => @flip()
+    :undo_flip => @experiment.undo_flip()
+    :change_lens => @lens = Lens.all[(Int(@lens) + 1) % Lens.all.size]
+    :zoom => @is_close_up = not @is_close_up
+    :scatter => @scatter()
   }
 }
 
@@ -68,13 +85,31 @@ pub fn App.tick(edit self) {
 
 // Moves forward or back by some generations, and stops if it comes to the first.
 fn App.travel(edit self, steps: Int) {
-  target = max(@history.generation + steps, 0)
-  if target < @history.generation { @history.rewind_to(target) }
-  while @history.generation < target { @history.advance() }
+  target = max(@experiment.generation() + steps, 0)
+  if target < @experiment.generation() { @experiment.rewind_to(target) }
+  while @experiment.generation() < target { @experiment.advance() }
   if target == 0 { @motion = :paused }
 }
 
 fn App.pause_after(edit self, steps: Int) {
   @travel(steps)
   @motion = :paused
+}
+
+// Goes back to the flip, or from there to the start.
+fn App.go_back(edit self) {
+  steps = if @experiment.age() is some(age) and age > 0 { age } else { @experiment.generation() }
+  @pause_after(-steps)
+}
+
+fn App.flip(edit self) {
+  @experiment.flip(@cursor)
+  @lens = :both
+  @motion = :running
+}
+
+fn App.scatter(edit self) {
+  grid = Grid.scattered(@room.0, @room.1, density, edit @rng)
+  if not grid.has(@cursor) { @cursor = grid.center() }
+  @experiment = Experiment.new(grid, life)
 }

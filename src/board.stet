@@ -1,26 +1,101 @@
-// Draws the grid.
+// Draws the two histories on one grid, with their disagreements in color.
 import extra/tui { Color, Frame, Style }
 import ./app { App }
-import ./grid { Cell }
+import ./experiment { Experiment }
+import ./grid { Cell, Side }
 
-table Look | color: Color {
-  dead     | :numbered(233)
-  alive    | :numbered(250)
+// The glyphs are for the close-up, where they tell cells apart even without color.
+pub table Look | color: Color   | glyph: Str | meaning: Str {
+  alive        | :numbered(248) | "██"       | "alive in both"
+  only_new     | :numbered(208) | "++"       | "only in the new"
+  only_old     | :numbered(32)  | "--"       | "only in the old"
+  in_reach     | :numbered(236) | "  "       | "in the flip's reach"
+  dead         | :numbered(233) | "  "       | "empty"
+}
+
+const cursor_color: Color = :numbered(226)
+const cursor_on_life_color: Color = :numbered(46)
+
+pub fn Look.style(self) -> Style {
+  Style { color: if self is :alive { @color } else { :numbered(16) }, background: @color }
+}
+
+// Whether a difference could have traveled here yet.
+fn is_in_reach(experiment: Experiment, cell: Cell) -> Bool {
+  (some(change), some(age)) = (experiment.change?.cell, experiment.age()) else return false
+  experiment.old_grid().distance(change, cell) <= age
 }
 
 fn look(app: App, cell: Cell) -> Look {
-  if app.history.now.value.is_alive(cell) { :alive } else { :dead }
+  experiment = app.experiment
+  (in_old, in_new) = (experiment.old_grid().is_alive(cell), experiment.new_grid().is_alive(cell))
+  match app.lens {
+    :old_only => if in_old { :alive } else { :dead }
+    :new_only => if in_new { :alive } else { :dead }
+    :both => match (in_old, in_new) {
+      (true, true) => :alive
+      (false, true) => :only_new
+      (true, false) => :only_old
+      (false, false) => if is_in_reach(experiment, cell) { :in_reach } else { :dead }
+    }
+  }
+}
+
+// The cursor is hidden while time moves, since it would cover the cell that was just flipped.
+fn shows_cursor(app: App, cell: Cell) -> Bool { app.motion is :paused and cell == app.cursor }
+
+// Returns the positions to show along one axis. If they don't all fit, the cursor is in the middle.
+fn visible(side: Side, room: Size, cursor: Size) -> List<Size> {
+  first = if side <= room { 0 } else { cursor - room / 2 }
+  List.filled_by(min(side, room), i => (first + i).floor_mod(side))
+}
+
+pub fn draw(edit frame: Frame, app: App) {
+  if app.is_close_up { draw_close_up(edit frame, app) } else { draw_overview(edit frame, app) }
 }
 
 // Each character shows two cells, one above the other, which makes them about square.
-pub fn draw(edit frame: Frame, app: App) {
-  grid = app.history.now.value
-  for row in 0..min(frame.rows, grid.height.ceil_div(2)) {
-    for x in 0..min(frame.columns, grid.width) {
-      below = Cell { x, y: 2 * row + 1 }
-      color = look(app, Cell { x, y: 2 * row }).color
-      background: Color = if grid.has(below) { look(app, below).color } else { :usual }
-      frame.put(x, row, "▀", Style { color, background })
+fn draw_overview(edit frame: Frame, app: App) {
+  grid = app.experiment.old_grid()
+  xs = visible(grid.width, frame.columns, app.cursor.x)
+  ys = visible(grid.height, 2 * frame.rows, app.cursor.y)
+  for row in 0..ys.size.ceil_div(2) {
+    for column, x in xs {
+      color = overview_color(app, Cell { x, y: ys[2 * row] })
+      background: Color = if ys.get(2 * row + 1) is some(y) {
+        overview_color(app, Cell { x, y })
+      } else {
+        :usual
+      }
+
+      frame.put(column, row, "▀", Style { color, background })
     }
   }
+}
+
+fn overview_color(app: App, cell: Cell) -> Color {
+  if not shows_cursor(app, cell) { return look(app, cell).color }
+  if app.experiment.old_grid().is_alive(cell) { cursor_on_life_color } else { cursor_color }
+}
+
+// Each cell is two characters wide.
+fn draw_close_up(edit frame: Frame, app: App) {
+  grid = app.experiment.old_grid()
+  xs = visible(grid.width, frame.columns / 2, app.cursor.x)
+  for row, y in visible(grid.height, frame.rows, app.cursor.y) {
+    for column, x in xs {
+      (glyph, style) = close_up_tile(app, Cell { x, y })
+      frame.put(2 * column, row, glyph, style)
+    }
+  }
+}
+
+fn close_up_tile(app: App, cell: Cell) -> (Text, Style) {
+  seen = look(app, cell)
+  if shows_cursor(app, cell) {
+    color: Color = if seen is :dead | :in_reach { cursor_color } else { :numbered(16) }
+    return ("[]", Style { color, background: seen.color, bold: true })
+  }
+
+  (seen.glyph, seen.style())
 }

@@ -1,6 +1,7 @@
 // A rectangle of cells whose edges wrap around.
 import random { Rng }
 import ./automaton { becomes, carries_on, lives }
+import ./light_cone { is_within }
 import ./rule { Rule }
 
 pub type Side = Size where it >= 1
@@ -49,6 +50,15 @@ pub fn Grid.moved(self, from: Cell, right: Int, down: Int) -> Cell {
   claim @has(result)
 
   Cell { x: (from.x + right).floor_mod(@width), y: (from.y + down).floor_mod(@height) }
+}
+
+// The number of king's moves between two cells, going around the edges if that's shorter.
+pub fn Grid.distance(self, a: Cell, b: Cell) -> Size {
+  require @has(a), @has(b)
+  claim every steps: Size { (result <= steps) == is_within(self, a, steps, b.x, b.y) }
+
+  (across, down) = ((a.x - b.x).abs(), (a.y - b.y).abs())
+  max(min(across, @width - across), min(down, @height - down))
 }
 
 pub fn Grid.flip(edit self, cell: Cell) {

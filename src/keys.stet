@@ -1,17 +1,39 @@
 // What each key does.
-import extra/tui { Key }
+import extra/tui { Event, Key }
 import ./app { Action }
 
-pub table action_for(key: Key) -> Action? {
+// How far Shift and an arrow move the cursor.
+const stride = 5
+
+pub fn action_for(event: Event) -> Action? {
+  match event {
+    :key(key, :plain) => plain_action(key)
+    :key(key, :shift) => {
+      some(:move(right, down)) = plain_action(key) else return none
+      :move(right * stride, down * stride)
+    }
+    else => none
+  }
+}
+
+table plain_action(key: Key) -> Action? {
   :char(' ')               => :run_or_pause
   :char('r')               => :rewind_or_pause
   :char('.')               => :step
   :char(',')               => :step_back
   :char('>')               => :jump
   :char('<')               => :jump_back
-  :char('g') or :home      => :go_to_start
+  :char('g') or :home      => :go_back
   :char('-')               => :slower
   :char('+') or :char('=') => :faster
+  :left                    => :move(-1, 0)
+  :right                   => :move(1, 0)
+  :up                      => :move(0, -1)
+  :down                    => :move(0, 1)
+  :char('f') or :enter     => :flip
+  :char('u')               => :undo_flip
+  :char('v')               => :change_lens
+  :char('z')               => :zoom
   :char('s')               => :scatter
   else                     => none
 }

@@ -23,6 +23,9 @@ fn play(seed: Int) -> ui.Ending {
   (ending, received) = terminal.full_screen(time_to_stop, screen => with ScreenIo = screen.io() {
     (columns, rows) = ScreenIo.size()
     var app = App.new(seed, view.room_in(columns, rows))
+
+    // Only the close-up can be read without color.
+    app.is_close_up = ScreenIo.palette() is :plain | :no_color
     options = ui.Options { uses_mouse: false, uses_alt: false }
     ui.run(edit app, options, (edit draft, edit provider) => with ui.View = edit provider {
       view.show(edit draft)

@@ -6,9 +6,11 @@ import ./board
 import ./chart
 import ./grid { Side }
 import ./keys
+import ./sidebar
 
 // The rows that aren't the board's.
 const other_rows = 3
+const gap = 2
 const min_side = 16
 
 table describe(motion: Motion) -> Str {
@@ -19,14 +21,13 @@ table describe(motion: Motion) -> Str {
 
 // Returns the size of grid that fills the board in a window of this size.
 pub fn room_in(columns: Int, rows: Int) -> (Side, Side) {
-  (max(columns, min_side), max(2 * (rows - other_rows), min_side))
+  (max(columns - gap - sidebar.width, min_side), max(2 * (rows - other_rows), min_side))
 }
 
 // This runs several times for each key or timer, so the game only changes inside a handler.
 pub fn show(edit app: App) {
   ui.intercept_keys(event => {
-    :key(key, :plain) = event else return false
-    app.apply(keys.action_for(key) else return false)
+    app.apply(keys.action_for(event) else return false)
     true
   })
 
@@ -36,9 +37,13 @@ pub fn show(edit app: App) {
   ui.with_size((columns, rows) => {
     app.room = room_in(columns, rows)
     title(app)
-    ui.canvas((edit frame) => board.draw(edit frame, app))
-    ui.canvas(height: :fixed(1), (edit frame) => chart.draw_timeline(edit frame, app.history))
-    ui.label("space run  r rewind  , . step  s scatter  q quit")
+    ui.row(height: :fill, gap: gap, () => {
+      ui.canvas((edit frame) => board.draw(edit frame, app))
+      sidebar.show(app)
+    })
+
+    ui.canvas(height: :fixed(1), (edit frame) => chart.draw_timeline(edit frame, app.experiment))
+    ui.label("space run  r rewind  , . step  arrows aim  f flip  v view  z zoom  s scatter  q quit")
   })
 }
 
@@ -46,8 +51,8 @@ fn title(app: App) {
   ui.styled_text(
     [
       Run { text: "One Cell Changed", style: Style { bold: true } },
-      Run { text: "   generation {app.history.generation}" },
-      Run { text: "   {app.history.now.value.population()} alive" },
+      Run { text: "   generation {app.experiment.generation()}" },
+      Run { text: "   {app.experiment.new_grid().population()} alive" },
       Run { text: "   {describe(app.motion)}, {app.speed()} a second", style: Style { dim: true } },
     ],
     wraps: false,

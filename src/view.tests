@@ -1,7 +1,14 @@
 // A Session runs the view with no terminal.
 import extra/tui { Frame }
-import ./grid { Grid }
+import ./board { Look }
+import ./experiment { Experiment }
+import ./grid { Cell, Grid }
+import ./pictures { grid_of }
 import ./rule { life }
+
+const up = "\x1b[A"
+const right = "\x1b[C"
+const shift_left = "\x1b[1;2D"
 
 type Player { app: App, session: ui.Session }
 
@@ -9,11 +16,19 @@ fn Player.new(columns: Int = 80, rows: Int = 24) -> Player {
   Player { app: App.new(1, room_in(columns, rows)), session: ui.Session.new((columns, rows)) }
 }
 
+// Starts in Life on this grid, with the cursor at the top left.
+fn Player.on(picture: [Str]) -> Player {
+  var player = Player.new()
+  player.app.experiment = Experiment.new(grid_of(picture), life)
+  player.app.cursor = Cell { x: 0, y: 0 }
+  player
+}
+
 fn Player.frame(edit self) -> Frame {
   @session.render((edit provider) => with ui.View = edit provider { show(edit @app) })
 }
 
-fn Player.grid(self) -> Grid { @app.history.now.value }
+fn Player.grid(self) -> Grid { @app.experiment.old_grid() }
 
 // Returns the text on the screen after these keys.
 fn Player.press(edit self, keys: Str) -> Text {
@@ -59,6 +74,58 @@ test "steps and jumps move along the timeline" {
   expect player.press("g").contains("0 ●──")
   expect player.press(",<").contains("generation 0 ")
   expect player.press(">>>..").contains("━━● 32")
+}
+
+const blinker = ["......", "......", ".###..", "......", "......", "......"]
+
+// Returns the part of the screen where a close-up of a 6 by 6 grid is.
+fn close_up(screen: Str) -> List<Text> {
+  screen.lines()[1..7].map(line => line.pad_end(12).char_list()[..12].map(c => "{c}").join(""))
+}
+
+test "the cursor wraps, and Shift moves it further" {
+  var player = Player.on(blinker)
+  expect player.press(up).contains("Cursor 0,5: empty")
+  expect player.press(up.repeat(3) + shift_left).contains("Cursor 1,2: alive")
+}
+
+test "after a flip both histories run, and their disagreements are marked" {
+  var player = Player.on(blinker)
+  _ = player.press("z" + up.repeat(5) + right + "f")
+  expect close_up(player.wait(100ms)) == [
+    "            ",
+    "  ++--      ",
+    "  ++██      ",
+    "    ██      ",
+    "            ",
+    "            ",
+  ]
+  expect close_up(player.press("v"))[1] == "    ██      "
+  expect close_up(player.press("v"))[1] == "  ██        "
+  expect close_up(player.press("vu"))[1] == "    ██      "
+}
+
+test "the overview colors two cells in each character" {
+  var player = Player.on(blinker)
+  _ = player.press(up.repeat(5) + right + "f")
+  _ = player.wait(100ms)
+  top_row = player.frame().runs()[1].flat_map(run => run.text.char_list().map(_ => run.style))
+  expect top_row[..4].map(style => style.background)
+    == [Look.in_reach, :only_new, :only_old, :dead].map(look => look.color)
+  expect top_row[1].color == Look.in_reach.color
+}
+
+test "g goes back to the flip, and then to the start" {
+  var player = Player.new()
+  expect player.press(">f>>").contains("◆")
+  expect player.press("g").contains("generation 10 ")
+  expect player.press("g").contains("generation 0 ")
+}
+
+test "a close-up scrolls to keep the cursor in view" {
+  var player = Player.new()
+  _ = player.press("z")
+  for _ in 0..60 { expect player.press(up + right).contains("[]") }
 }
 
 test "s scatters new cells, on a grid that fits the window" {
