@@ -1,13 +1,31 @@
 // The old history and, once a cell has been flipped, the new one. They move through time together.
-import ./automaton { becomes }
+import ./automaton { lives }
 import ./grid { Cell, Grid }
 import ./history { History }
 import ./light_cone { far_cells_agree, is_one_flip, is_within }
 import ./rule { Rule }
 
-// The new history counts its own generations from the flip, and waits at 0 until the old gets
-// there.
-pub data Change { cell: Cell, generation: Size, history: History }
+pub data Change {
+  cell: Cell,
+  generation: Size,
+  // This counts its own generations from the flip, and waits at 0 until the old one gets there.
+  history: History,
+  // How many cells differed at each generation, from the flip to the present.
+  counts: List<Size>,
+}
+
+// Whether the two histories have identical grids, `age` generations after the flip.
+pub spec fn agree_at(original: History, change: Change, age: Int) -> Bool {
+  agree(original.start.value, original.rule, change.generation, change.history.start.value, age)
+}
+
+spec fn agree(start: Grid, rule: Rule, generation: Int, flipped: Grid, age: Int) -> Bool {
+  every y in 0..start.height {
+    every x in 0..start.width {
+      lives(flipped, rule, age, x, y) == lives(start, rule, generation + age, x, y)
+    }
+  }
+}
 
 pub type Experiment { pub readonly original: History, pub readonly change: Change? = none }
   claim if @change is some(change) {
@@ -20,6 +38,11 @@ pub type Experiment { pub readonly original: History, pub readonly change: Chang
       @original.start.value, @original.rule, change.generation, change.cell,
       change.history.start.value,
     )
+  }
+  // The chart is at zero for just those generations in which the grids were identical.
+  claim if @change is some(change) {
+    change.counts.size == change.history.generation + 1
+      and every age, count in change.counts { (count == 0) == agree_at(@original, change, age) }
   }
 
 pub fn Experiment.new(take start: Grid, rule: Rule) -> Experiment {
@@ -53,7 +76,8 @@ pub fn Experiment.flip(edit self, cell: Cell) {
 
   var grid = copy @old_grid()
   grid.flip(cell)
-  @change = Change { cell, generation: @generation(), history: History.new(grid, @original.rule) }
+  history = History.new(grid, @original.rule)
+  @change = Change { cell, generation: @generation(), history, counts: [1] }
 }
 
 pub fn Experiment.undo_flip(edit self) {
@@ -68,6 +92,7 @@ pub fn Experiment.advance(edit self) {
   @original.advance()
   if edit @change is some(change) and change.generation < @original.generation {
     change.history.advance()
+    change.counts.push(@original.now.value.count_differences(change.history.now.value))
   }
 }
 
@@ -78,6 +103,7 @@ pub fn Experiment.rewind_to(edit self, generation: Size) {
   @original.rewind_to(generation)
   if edit @change is some(change) {
     change.history.rewind_to(max(generation - change.generation, 0))
+    change.counts.truncate(change.history.generation + 1)
   }
 }
 

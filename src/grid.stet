@@ -43,6 +43,22 @@ pub fn Grid.is_alive(self, cell: Cell) -> Bool {
 
 pub fn Grid.population(self) -> Size { @rows.sum(row => row.count(is_alive => is_alive)) }
 
+pub fn Grid.count_differences(self, other: Grid) -> Size {
+  require other.width == @width, other.height == @height
+  claim (result == 0) == every y in 0..@height {
+    every x in 0..@width { @rows[y][x] == other.rows[y][x] }
+  }
+
+  var count: Size = 0
+  for y, row in @rows {
+    for x, is_alive in row {
+      if is_alive != other.rows[y][x] { count += 1 }
+    }
+  }
+
+  count
+}
+
 pub fn Grid.center(self) -> Cell { Cell { x: @width / 2, y: @height / 2 } }
 
 // Returns the cell that's this far to the right and down, going around the edges.
