@@ -1,15 +1,19 @@
 // What the screen shows.
 import extra/term_ui as ui
-import extra/tui { Run, Style }
+import extra/tui { Color, Run, Style }
 import ./app { App, Motion }
-import ./board
+import ./board { Look }
 import ./chart
+import ./experiment { Experiment }
 import ./grid { Side }
 import ./keys
 import ./sidebar
+import ./verdict { judge, region_count }
 
-// The rows that aren't the board's.
-const other_rows = 3
+const chart_rows = 4
+
+// The title, the timeline, the verdict and the keys each take a row too.
+const other_rows = chart_rows + 4
 const gap = 2
 const min_side = 16
 
@@ -43,6 +47,7 @@ pub fn show(edit app: App) {
     })
 
     ui.canvas(height: :fixed(1), (edit frame) => chart.draw_timeline(edit frame, app.experiment))
+    outcome(app.experiment)
     ui.label("space run  r rewind  , . step  arrows aim  f flip  v view  z zoom  s scatter  q quit")
   })
 }
@@ -57,4 +62,51 @@ fn title(app: App) {
     ],
     wraps: false,
   )
+}
+
+// The verdict, and the chart below it.
+fn outcome(experiment: Experiment) {
+  (some(change), some(verdict)) = (experiment.change, judge(experiment)) else {
+    ui.label(advice(experiment))
+    ui.canvas(
+      height: :fixed(chart_rows),
+      (edit frame) => chart.draw_differences(edit frame, [], :usual),
+    )
+    return
+  }
+
+  differ = change.counts[change.counts.size - 1].with_noun("cell differs", "cells differ")
+  (word, color, details): (Text, Color, Text) = match verdict {
+    :healed(after) => (
+      "Healed",
+      chart.healed_color,
+      "the grids are identical since generation {change.generation + after}",
+    )
+    :apart(regions) =>
+      ("Still apart", Look.only_new.color, "{differ}, in {regions} of {region_count} regions")
+    :taken_over => ("Taken over", :red, "{differ}, across most of the grid")
+  }
+
+  ui.styled_text(
+    [
+      Run { text: word, style: Style { color, bold: true } },
+      Run { text: ": {details}." },
+      Run { text: " Flipped at {change.generation}.", style: Style { dim: true } },
+    ],
+    wraps: false,
+  )
+  bar_color = if verdict is :taken_over { color } else { Look.only_new.color }
+  ui.canvas(
+    height: :fixed(chart_rows),
+    (edit frame) => chart.draw_differences(edit frame, change.counts, bar_color),
+  )
+}
+
+fn advice(experiment: Experiment) -> Text {
+  if experiment.change is some(change) {
+    return "The flip is still to come, at generation {change.generation}."
+  }
+
+  if experiment.original.furthest == 0 { return "Press Space, and let it run for a while." }
+  "Rewind with r, aim with the arrows, and flip one cell with f."
 }

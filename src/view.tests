@@ -115,6 +115,16 @@ test "the overview colors two cells in each character" {
   expect top_row[1].color == Look.in_reach.color
 }
 
+test "a change is called healed once the grids are identical, and not before" {
+  var player = Player.on(blinker)
+  expect player.press(">" + up + "f").contains("Still apart: 1 cell differs, in 1 of 16 regions.")
+  screen = player.press("...")
+  expect screen.contains("Healed: the grids are identical since generation 11.")
+  expect screen.contains("0│▁___")
+  expect not player.press("g").contains("Healed")
+  expect player.press(",").contains("The flip is still to come, at generation 10.")
+}
+
 test "g goes back to the flip, and then to the start" {
   var player = Player.new()
   expect player.press(">f>>").contains("◆")

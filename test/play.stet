@@ -10,6 +10,8 @@ const steps: List<(Text, Text)> = [
   ("", "One Cell Changed"),
   (">".repeat(100), "generation 1000 "),
   ("<,", "generation 989 "),
+  ("f.g", "Still apart: 1 cell differs"),
+  (">".repeat(20), "generation 1189 "),
 ]
 
 // Plays the program's output on `screen`, which is a terminal emulator, until that shows `text`.
