@@ -2,7 +2,8 @@
 import random { Rng }
 import ./experiment { Experiment }
 import ./grid { Cell, Grid, Percent, Side }
-import ./rule { life }
+import ./preset { Preset }
+import ./rule { Neighbors, Part, Rule }
 
 pub type Action =
   | run_or_pause
@@ -19,7 +20,18 @@ pub type Action =
   | undo_flip
   | change_lens
   | zoom
+  | set_up(Setup)
+
+// These choose a new start or a new rule, and so begin a new history.
+pub type Setup =
   | scatter
+  | sparser
+  | denser
+  | wipe
+  | draw
+  | switch_part
+  | toggle(Neighbors)
+  | next_preset
 
 pub type Motion = paused | running | rewinding
 pub type Lens = both | old_only | new_only
@@ -27,7 +39,8 @@ pub type Lens = both | old_only | new_only
 // These are in generations per second.
 const speeds = [2, 5, 10, 20, 40]
 const jump_size = 10
-const density: Percent = 30
+const density_step = 5
+const first_preset = Preset.life
 
 pub type Gear = Size where it < speeds.size
 
@@ -41,15 +54,21 @@ pub data App {
   gear: Gear = 2,
   lens: Lens = :both,
   is_close_up: Bool = false,
+  density: Percent = first_preset.density,
+  // The part of the rule that the digits change.
+  part: Part = :birth,
+  // Why the last action did nothing.
+  notice: Text? = none,
 }
 
 pub fn App.new(seed: Int, room: (Side, Side)) -> App {
   var rng = random.new(seed)
-  grid = Grid.scattered(room.0, room.1, density, edit rng)
-  App { rng, room, cursor: grid.center(), experiment: Experiment.new(grid, life) }
+  grid = Grid.scattered(room.0, room.1, first_preset.density, edit rng)
+  App { rng, room, cursor: grid.center(), experiment: Experiment.new(grid, first_preset.rule) }
 }
 
 pub fn App.apply(edit self, action: Action) {
+  @notice = none
   match action {
     :run_or_pause => @motion = if @motion is :paused { :running } else { :paused }
     :rewind_or_pause => @motion = if @motion is :rewinding { :paused } else { :rewinding }
@@ -68,7 +87,7 @@ pub fn App.apply(edit self, action: Action) {
     :undo_flip => @experiment.undo_flip()
     :change_lens => @lens = Lens.all[(Int(@lens) + 1) % Lens.all.size]
     :zoom => @is_close_up = not @is_close_up
-    :scatter => @scatter()
+    :set_up(setup) => @set_up(setup)
   }
 }
 
@@ -108,8 +127,43 @@ fn App.flip(edit self) {
   @motion = :running
 }
 
-fn App.scatter(edit self) {
-  grid = Grid.scattered(@room.0, @room.1, density, edit @rng)
-  if not grid.has(@cursor) { @cursor = grid.center() }
-  @experiment = Experiment.new(grid, life)
+fn App.set_up(edit self, setup: Setup) {
+  current = @experiment.original.rule
+  match setup {
+    :scatter => @scatter(current, @density)
+    :sparser => @scatter(current, max(@density - density_step, 0))
+    :denser => @scatter(current, min(@density + density_step, 100))
+    :wipe => {
+      @begin(Grid.empty(@room.0, @room.1), current)
+      @motion = :paused
+    }
+    :draw => @draw()
+    :switch_part => @part = if @part is :birth { :survival } else { :birth }
+    :toggle(count) => @begin(@experiment.original.start.value, current.toggled(@part, count))
+    :next_preset => {
+      next = Preset.after(current)
+      @scatter(next.rule, next.density)
+    }
+  }
+}
+
+fn App.scatter(edit self, rule: Rule, density: Percent) {
+  @density = density
+  @begin(Grid.scattered(@room.0, @room.1, density, edit @rng), rule)
+}
+
+fn App.draw(edit self) {
+  if @experiment.generation() > 0 {
+    @notice = "Cells are drawn at generation 0. Go back with g, or flip this one with f."
+    return
+  }
+
+  var start = copy @experiment.old_grid()
+  start.flip(@cursor)
+  @begin(start, @experiment.original.rule)
+}
+
+fn App.begin(edit self, take start: Grid, rule: Rule) {
+  if not start.has(@cursor) { @cursor = start.center() }
+  @experiment = Experiment.new(start, rule)
 }

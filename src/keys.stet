@@ -7,6 +7,7 @@ const stride = 5
 
 pub fn action_for(event: Event) -> Action? {
   match event {
+    :key(:char(digit), :plain) if digit is '0'..='8' => :set_up(:toggle(Int(digit) - Int('0')))
     :key(key, :plain) => plain_action(key)
     :key(key, :shift) => {
       some(:move(right, down)) = plain_action(key) else return none
@@ -34,6 +35,12 @@ table plain_action(key: Key) -> Action? {
   :char('u')               => :undo_flip
   :char('v')               => :change_lens
   :char('z')               => :zoom
-  :char('s')               => :scatter
+  :char('s')               => :set_up(:scatter)
+  :char('[')               => :set_up(:sparser)
+  :char(']')               => :set_up(:denser)
+  :char('w')               => :set_up(:wipe)
+  :char('d')               => :set_up(:draw)
+  :char('p')               => :set_up(:next_preset)
+  :tab                     => :set_up(:switch_part)
   else                     => none
 }

@@ -5,6 +5,8 @@ pub type Neighbors = Int where 0 <= it <= 8
 // Each array is indexed by a number of live neighbors.
 pub data Rule { birth: [Bool; 9], survival: [Bool; 9] }
 
+pub type Part = birth | survival
+
 pub const life = Rule.of([3], [2, 3])
 
 pub fn Rule.of(birth: [Neighbors], survival: [Neighbors]) -> Rule {
@@ -12,4 +14,20 @@ pub fn Rule.of(birth: [Neighbors], survival: [Neighbors]) -> Rule {
   for count in birth { rule.birth[count] = true }
   for count in survival { rule.survival[count] = true }
   rule
+}
+
+pub fn Rule.counts(self, part: Part) -> [Bool; 9] {
+  match part {
+    :birth => @birth
+    :survival => @survival
+  }
+}
+
+pub fn Rule.toggled(self, part: Part, count: Neighbors) -> Rule {
+  var counts = @counts(part)
+  counts[count] = not counts[count]
+  match part {
+    :birth => Rule { ..self, birth: counts }
+    :survival => Rule { ..self, survival: counts }
+  }
 }

@@ -3,6 +3,8 @@ import extra/term_ui as ui
 import extra/tui { Run, Style }
 import ./app { App, Lens }
 import ./board { Look }
+import ./preset { Preset }
+import ./rule { Part }
 
 pub const width = 24
 
@@ -16,9 +18,35 @@ table describe(lens: Lens) -> Str {
 
 pub fn show(app: App) {
   ui.column(width: :fixed(width), gap: 1, () => {
+    ui.column(() => setup(app))
     ui.column(() => legend(app))
     ui.column(() => cursor(app))
   })
+}
+
+fn setup(app: App) {
+  chosen = app.experiment.original.rule
+  ui.label("Rule: {Preset.of(chosen)?.title else "your own"}", style: Style { bold: true })
+  for part in Part.all {
+    var runs: List<Run> = [
+      Run { text: "{if part == app.part { ">" } else { " " }} {part.name.pad_end(9)}" },
+    ]
+    for count, is_chosen in chosen.counts(part) {
+      runs.push(
+        if is_chosen {
+          Run { text: "{count}", style: Style { bold: true } }
+        } else {
+          Run { text: "·", style: muted }
+        }
+      )
+    }
+
+    ui.styled_text(runs, wraps: false)
+  }
+
+  ui.label("Tab 0-8 edit  p presets", style: muted)
+  ui.label("Scatter: {app.density}% alive", style: Style { bold: true })
+  ui.label("s again  [ ] density", style: muted)
 }
 
 fn legend(app: App) {

@@ -48,7 +48,7 @@ pub fn show(edit app: App) {
 
     ui.canvas(height: :fixed(1), (edit frame) => chart.draw_timeline(edit frame, app.experiment))
     outcome(app.experiment)
-    ui.label("space run  r rewind  , . step  arrows aim  f flip  v view  z zoom  s scatter  q quit")
+    footer(app)
   })
 }
 
@@ -109,4 +109,11 @@ fn advice(experiment: Experiment) -> Text {
 
   if experiment.original.furthest == 0 { return "Press Space, and let it run for a while." }
   "Rewind with r, aim with the arrows, and flip one cell with f."
+}
+
+fn footer(app: App) {
+  if app.notice is some(notice) { return ui.label(notice, style: Style { color: :yellow }) }
+  ui.label("Space run  r rewind  , . step  f flip  v view  z zoom  q quit", style: Style {
+    dim: true,
+  })
 }

@@ -4,7 +4,7 @@ import ./board { Look }
 import ./experiment { Experiment }
 import ./grid { Cell, Grid }
 import ./pictures { grid_of }
-import ./rule { life }
+import ./rule { Rule, life }
 
 const up = "\x1b[A"
 const right = "\x1b[C"
@@ -136,6 +136,38 @@ test "a close-up scrolls to keep the cursor in view" {
   var player = Player.new()
   _ = player.press("z")
   for _ in 0..60 { expect player.press(up + right).contains("[]") }
+}
+
+test "digits change the rule, and the same start runs again" {
+  var player = Player.new()
+  start = player.grid()
+  screen = player.press(">f>6")
+  expect screen.contains("Rule: HighLife") and screen.contains("> birth    ···3··6··")
+  expect screen.contains("generation 0 ") and player.app.experiment.change is none
+  expect player.press("\t2089").contains("> survival 0··3····8")
+  expect player.press(">").contains("Rule: your own")
+  expect player.grid() == start.after(Rule.of([3, 6], [0, 3, 8]), 10)
+}
+
+test "p goes through the presets, and comes back to Life" {
+  var player = Player.new()
+  expect player.press("pp").contains("Rule: Day & Night")
+  expect player.press("pppppp").contains("Rule: Life")
+}
+
+test "the density goes from none to all" {
+  var player = Player.new()
+  expect player.press("[".repeat(7)).contains("Scatter: 0%") and player.grid().population() == 0
+  expect player.press("]".repeat(21)).contains("Scatter: 100%")
+  expect player.grid().population() == 54 * 32
+}
+
+test "cells are drawn by hand, but only at the start" {
+  var player = Player.new()
+  expect player.press("wd{right}d{right}d>").contains(" 3 alive")
+  screen = player.press("d")
+  expect screen.contains("drawn at generation 0") and screen.contains("generation 10   3 alive")
+  expect not player.press("g").contains("drawn at")
 }
 
 test "s scatters new cells, on a grid that fits the window" {
