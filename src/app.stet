@@ -158,9 +158,7 @@ fn App.draw(edit self) {
     return
   }
 
-  var start = copy @experiment.old_grid()
-  start.flip(@cursor)
-  @begin(start, @experiment.original.rule)
+  @begin(@experiment.old_grid().flipped(@cursor), @experiment.original.rule)
 }
 
 fn App.begin(edit self, take start: Grid, rule: Rule) {

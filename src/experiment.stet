@@ -74,9 +74,7 @@ pub fn Experiment.flip(edit self, cell: Cell) {
   claim @original == old @original
   claim @change is some(change) and change.cell == cell and change.generation == @generation()
 
-  var grid = copy @old_grid()
-  grid.flip(cell)
-  history = History.new(grid, @original.rule)
+  history = History.new(@old_grid().flipped(cell), @original.rule)
   @change = Change { cell, generation: @generation(), history, counts: [1] }
 }
 

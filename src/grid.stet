@@ -89,6 +89,14 @@ pub fn Grid.flip(edit self, cell: Cell) {
   @rows[cell.y][cell.x] = not @rows[cell.y][cell.x]
 }
 
+pub fn Grid.flipped(self, cell: Cell) -> Grid {
+  require @has(cell)
+
+  var grid = copy self
+  grid.flip(cell)
+  grid
+}
+
 fn Grid.will_live(self, rule: Rule, x: Size, y: Size) -> Bool {
   require x < @width, y < @height
   claim result == lives(self, rule, 1, x, y)

@@ -1,0 +1,133 @@
+// Puzzles that ask for one flip, at generation 0, that leaves a patch alive or empty at a deadline.
+import random { Rng }
+import ./automaton { lives }
+import ./grid { Cell, Grid }
+import ./rule { Rule }
+
+// At two characters for each cell, this fills the board in a window of 80 by 24.
+pub const width = 27
+pub const height = 16
+pub const patch_side = 3
+
+// A patch is alive if any of its cells is.
+pub type Goal = alive | empty
+pub type Level = Size where it >= 1
+
+// `patch` is the top left cell of the marked square.
+pub data Puzzle { start: Frozen<Grid>, rule: Rule, patch: Cell, goal: Goal, deadline: Size }
+  where patch.x + patch_side <= start.value.width and patch.y + patch_side <= start.value.height
+
+// Whether a run that begins with `first` has the patch as the puzzle asks, at its deadline.
+pub spec fn ends_well(puzzle: Puzzle, first: Grid) -> Bool {
+  (puzzle.goal is :empty) == every y in puzzle.patch.y..puzzle.patch.y + patch_side {
+    every x in puzzle.patch.x..puzzle.patch.x + patch_side {
+      not lives(first, puzzle.rule, puzzle.deadline, x, y)
+    }
+  }
+}
+
+pub type Challenge {
+  pub readonly puzzle: Puzzle,
+  pub readonly solution: Cell,
+  // How many flips solve it, counting that one.
+  pub readonly solution_count: Size,
+}
+  // Every challenge has a flip that solves it, and doing nothing doesn't.
+  claim @puzzle.start.value.has(@solution)
+  claim ends_well(@puzzle, @puzzle.start.value.flipped(@solution))
+  claim not ends_well(@puzzle, @puzzle.start.value)
+
+pub fn Puzzle.marks(self, cell: Cell) -> Bool {
+  0 <= cell.x - @patch.x < patch_side and 0 <= cell.y - @patch.y < patch_side
+}
+
+fn is_empty(grid: Grid, patch: Cell) -> Bool {
+  require patch.x + patch_side <= grid.width, patch.y + patch_side <= grid.height
+  claim result == every y in patch.y..patch.y + patch_side {
+    every x in patch.x..patch.x + patch_side { not grid.rows[y][x] }
+  }
+
+  for y in patch.y..patch.y + patch_side {
+    for x in patch.x..patch.x + patch_side {
+      if grid.rows[y][x] { return false }
+    }
+  }
+
+  true
+}
+
+pub fn Puzzle.is_met_by(self, grid: Grid) -> Bool { (@goal is :empty) == is_empty(grid, @patch) }
+
+fn Puzzle.run_from(self, first: Grid) -> Bool {
+  claim result == ends_well(self, first)
+
+  @is_met_by(first.after(@rule, @deadline))
+}
+
+// The only way to make a Challenge. It runs the flip, so the search below needn't be trusted.
+fn Challenge.verified(take puzzle: Puzzle, solution: Cell, solution_count: Size) -> Challenge? {
+  start = puzzle.start.value
+  if puzzle.run_from(start) or not puzzle.run_from(start.flipped(solution)) { return none }
+  Challenge { puzzle, solution, solution_count }
+}
+
+const max_deadline = 12
+const scatters_to_try = 24
+
+// With this many right answers a challenge is neither a giveaway nor a needle in a haystack.
+const ideal_solution_count = 6
+
+// Returns none if it finds no flip that matters, as under a rule that kills every cell.
+pub fn Challenge.make(rule: Rule, level: Level, edit rng: Rng) -> Challenge? {
+  deadline = min(level + 1, max_deadline)
+  wanted: Goal = if level % 2 == 1 { :empty } else { :alive }
+  for attempt in 0..scatters_to_try {
+    // A scatter that has run a little has shapes to reason about, but some rules fill or empty the
+    // grid in that time, so the later attempts use raw scatters of any density.
+    start = if attempt < scatters_to_try / 3 {
+      Grid.scattered(width, height, 35, edit rng).after(rule, rng.between(8, 24))
+    } else {
+      Grid.scattered(width, height, rng.between(0, 20) * 5, edit rng)
+    }
+
+    if best_challenge(Frozen.of(start), rule, deadline, wanted, edit rng) is some(found) {
+      return found
+    }
+  }
+
+  none
+}
+
+// Runs every flip, and then marks a patch that a few of them change.
+fn best_challenge(
+  start: Frozen<Grid>,
+  rule: Rule,
+  deadline: Size,
+  wanted: Goal,
+  edit rng: Rng,
+) -> Challenge? {
+  untouched = start.value.after(rule, deadline)
+  var runs = List<(Cell, Grid)>()
+  for flip in cells(width, height) {
+    runs.push((flip, start.value.flipped(flip).after(rule, deadline)))
+  }
+
+  var candidates = List<(Puzzle, List<Cell>)>()
+  for patch in cells(width - patch_side + 1, height - patch_side + 1) {
+    goal: Goal = if is_empty(untouched, patch) { :alive } else { :empty }
+    puzzle = Puzzle { start, rule, patch, goal, deadline }
+    solutions = runs.filter_map(((flip, end)) => if puzzle.is_met_by(end) { flip } else { none })
+    if not solutions.is_empty() { candidates.push((puzzle, solutions)) }
+  }
+
+  rng.shuffle(edit candidates)
+  (best, flips) = try candidates.min_by(((puzzle, solutions)) => {
+    (puzzle.goal != wanted, (solutions.size - ideal_solution_count).abs())
+  })
+
+  Challenge.verified(best, flips[rng.below(flips.size)], flips.size)
+}
+
+fn cells(across: Size, down: Size) -> List<Cell> {
+  List.filled_by(across * down, i => Cell { x: i % across, y: i / across })
+}
