@@ -105,8 +105,7 @@ pub fn App.tick(edit self) {
 // Moves forward or back by some generations, and stops if it comes to the first.
 fn App.travel(edit self, steps: Int) {
   target = max(@experiment.generation() + steps, 0)
-  if target < @experiment.generation() { @experiment.rewind_to(target) }
-  while @experiment.generation() < target { @experiment.advance() }
+  @experiment.go_to(target)
   if target == 0 { @motion = :paused }
 }
 

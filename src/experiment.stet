@@ -72,7 +72,10 @@ pub fn Experiment.new_grid(self) -> read Grid {
 pub fn Experiment.flip(edit self, cell: Cell) {
   require @old_grid().has(cell)
   claim @original == old @original
-  claim @change is some(change) and change.cell == cell and change.generation == @generation()
+  claim @change is some(change)
+    and change.cell == cell
+    and change.generation == @generation()
+    and change.history.start.value == @old_grid().flipped(cell)
 
   history = History.new(@old_grid().flipped(cell), @original.rule)
   @change = Change { cell, generation: @generation(), history, counts: [1] }
@@ -105,12 +108,24 @@ pub fn Experiment.rewind_to(edit self, generation: Size) {
   }
 }
 
+pub fn Experiment.go_to(edit self, generation: Size) {
+  claim @generation() == generation and is_same_setup(self, old self)
+
+  if generation < @generation() { @rewind_to(generation) }
+  while @generation() < generation {
+    invariant @generation() <= generation and is_same_setup(self, old self)
+
+    @advance()
+  }
+}
+
 // Moving through time changes neither the start, nor the rule, nor the flip.
 pub spec fn is_same_setup(a: Experiment, b: Experiment) -> Bool {
   a.original.start == b.original.start
     and a.original.rule == b.original.rule
     and a.change?.cell == b.change?.cell
     and a.change?.generation == b.change?.generation
+    and a.change?.history.start == b.change?.history.start
 }
 
 // Differences never spread faster than one cell per generation, and there are none before the flip.
