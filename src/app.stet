@@ -1,8 +1,10 @@
 // The state of the game, and what the player can do to it. It knows nothing about the screen.
 import random { Rng }
+import ./challenge { Challenge, Level }
 import ./experiment { Experiment }
 import ./grid { Cell, Grid, Percent, Side }
 import ./preset { Preset }
+import ./round { Round }
 import ./rule { Neighbors, Part, Rule }
 
 pub type Action =
@@ -21,6 +23,10 @@ pub type Action =
   | change_lens
   | zoom
   | set_up(Setup)
+  | new_challenge
+  | leave_challenge
+  | hint
+  | answer
 
 // These choose a new start or a new rule, and so begin a new history.
 pub type Setup =
@@ -48,7 +54,10 @@ pub data App {
   rng: Rng,
   // The width and height of the next scatter, which are what fits the window.
   room: (Side, Side),
-  experiment: Experiment,
+  // Free play, which is kept as it is during a challenge.
+  sandbox: Experiment,
+  round: Round? = none,
+  level: Level = 1,
   cursor: Cell,
   motion: Motion = :paused,
   gear: Gear = 2,
@@ -64,7 +73,17 @@ pub data App {
 pub fn App.new(seed: Int, room: (Side, Side)) -> App {
   var rng = random.new(seed)
   grid = Grid.scattered(room.0, room.1, first_preset.density, edit rng)
-  App { rng, room, cursor: grid.center(), experiment: Experiment.new(grid, first_preset.rule) }
+  App { rng, room, cursor: grid.center(), sandbox: Experiment.new(grid, first_preset.rule) }
+}
+
+// The experiment that's on the screen.
+pub fn App.experiment(self) -> read Experiment {
+  if @round is some(round) { round.attempt.experiment } else { @sandbox }
+}
+
+// The challenge, if the player is looking at its start.
+pub fn App.aiming_round(self) -> read Round? {
+  if @round is some(round) and round.attempt.experiment.generation() == 0 { round } else { none }
 }
 
 pub fn App.apply(edit self, action: Action) {
@@ -79,19 +98,25 @@ pub fn App.apply(edit self, action: Action) {
     :go_back => @go_back()
     :slower => @gear = max(@gear - 1, 0)
     :faster => @gear = min(@gear + 1, speeds.size - 1)
-    :move(right, down) => {
-      @cursor = @experiment.old_grid().moved(@cursor, right, down)
-      @motion = :paused
-    }
+    :move(right, down) => @aim(@experiment().old_grid().moved(@cursor, right, down))
     :flip => @flip()
-    :undo_flip => @experiment.undo_flip()
+    :undo_flip => if edit @round is some(round) { round.undo_flip() } else { @sandbox.undo_flip() }
     :change_lens => @lens = Lens.all[(Int(@lens) + 1) % Lens.all.size]
     :zoom => @is_close_up = not @is_close_up
+    :set_up(_) if @round is not none =>
+      @notice = "A challenge's cells and rule are fixed. Esc goes back to free play."
     :set_up(setup) => @set_up(setup)
+    :new_challenge => @new_challenge()
+    :leave_challenge => @leave_challenge()
+    :hint => @hint()
+    :answer => @answer()
   }
 }
 
-pub fn App.speed(self) -> Int { speeds[@gear] }
+// A challenge is only a few generations long, so it runs at half the speed.
+pub fn App.speed(self) -> Int {
+  if @round is none { speeds[@gear] } else { speeds[@gear] / 2 }
+}
 
 // Call this `speed` times a second.
 pub fn App.tick(edit self) {
@@ -102,10 +127,16 @@ pub fn App.tick(edit self) {
   }
 }
 
-// Moves forward or back by some generations, and stops if it comes to the first.
+// Moves forward or back by some generations, and stops at the first or at a deadline.
 fn App.travel(edit self, steps: Int) {
-  target = max(@experiment.generation() + steps, 0)
-  @experiment.go_to(target)
+  target = max(@experiment().generation() + steps, 0)
+  if edit @round is some(round) {
+    round.go_to(target)
+    if round.attempt.is_at_deadline() { @motion = :paused }
+  } else {
+    @sandbox.go_to(target)
+  }
+
   if target == 0 { @motion = :paused }
 }
 
@@ -116,18 +147,34 @@ fn App.pause_after(edit self, steps: Int) {
 
 // Goes back to the flip, or from there to the start.
 fn App.go_back(edit self) {
-  steps = if @experiment.age() is some(age) and age > 0 { age } else { @experiment.generation() }
+  steps = if @experiment().age() is some(age) and age > 0 {
+    age
+  } else {
+    @experiment().generation()
+  }
+
   @pause_after(-steps)
 }
 
+// A challenge's flip is made at generation 0, so that's the grid to aim at.
+fn App.aim(edit self, cell: Cell) {
+  @cursor = cell
+  @motion = :paused
+  if edit @round is some(round) { round.go_to(0) }
+}
+
 fn App.flip(edit self) {
-  @experiment.flip(@cursor)
+  if edit @round is some(round) { round.try_flip(@cursor) } else { @sandbox.flip(@cursor) }
+  @watch()
+}
+
+fn App.watch(edit self) {
   @lens = :both
   @motion = :running
 }
 
 fn App.set_up(edit self, setup: Setup) {
-  current = @experiment.original.rule
+  current = @sandbox.original.rule
   match setup {
     :scatter => @scatter(current, @density)
     :sparser => @scatter(current, max(@density - density_step, 0))
@@ -138,7 +185,7 @@ fn App.set_up(edit self, setup: Setup) {
     }
     :draw => @draw()
     :switch_part => @part = if @part is :birth { :survival } else { :birth }
-    :toggle(count) => @begin(@experiment.original.start.value, current.toggled(@part, count))
+    :toggle(count) => @begin(@sandbox.original.start.value, current.toggled(@part, count))
     :next_preset => {
       next = Preset.after(current)
       @scatter(next.rule, next.density)
@@ -152,15 +199,48 @@ fn App.scatter(edit self, rule: Rule, density: Percent) {
 }
 
 fn App.draw(edit self) {
-  if @experiment.generation() > 0 {
+  if @sandbox.generation() > 0 {
     @notice = "Cells are drawn at generation 0. Go back with g, or flip this one with f."
     return
   }
 
-  @begin(@experiment.old_grid().flipped(@cursor), @experiment.original.rule)
+  @begin(@sandbox.old_grid().flipped(@cursor), @sandbox.original.rule)
 }
 
 fn App.begin(edit self, take start: Grid, rule: Rule) {
   if not start.has(@cursor) { @cursor = start.center() }
-  @experiment = Experiment.new(start, rule)
+  @sandbox = Experiment.new(start, rule)
+}
+
+fn App.new_challenge(edit self) {
+  if @round is some(round) { @level = round.next_level() }
+  found = Challenge.make(@sandbox.original.rule, @level, edit @rng) else {
+    @notice = "No challenge was found for this rule. Try again, or choose another rule."
+    return
+  }
+
+  @round = Round.new(found, @level)
+  @lens = :both
+  @aim(found.puzzle.patch)
+}
+
+fn App.leave_challenge(edit self) {
+  @level = (@round else return).next_level()
+  @round = none
+  @aim(@sandbox.change?.cell else @sandbox.old_grid().center())
+}
+
+fn App.hint(edit self) {
+  edit round = @round else return
+  round.give_hint(edit @rng)
+  round.undo_flip()
+  @lens = :both
+  @aim(@cursor)
+}
+
+fn App.answer(edit self) {
+  edit round = @round else return
+  round.show_answer()
+  @cursor = round.attempt.challenge.solution
+  @watch()
 }

@@ -1,7 +1,6 @@
 // Draws the two histories on one grid, with their disagreements in color.
 import extra/tui { Color, Frame, Style }
 import ./app { App }
-import ./experiment { Experiment }
 import ./grid { Cell, Side }
 
 // The glyphs are for the close-up, where they tell cells apart even without color.
@@ -9,25 +8,37 @@ pub table Look | color: Color   | glyph: Str | meaning: Str {
   alive        | :numbered(248) | "██"       | "alive in both"
   only_new     | :numbered(208) | "++"       | "only in the new"
   only_old     | :numbered(32)  | "--"       | "only in the old"
-  in_reach     | :numbered(236) | "  "       | "in the flip's reach"
+  in_reach     | :numbered(236) | ". "       | "in the flip's reach"
   dead         | :numbered(233) | "  "       | "empty"
 }
 
+const black: Color = :numbered(16)
+pub const patch_style = Style { color: :numbered(219), background: :numbered(90) }
 const cursor_color: Color = :numbered(226)
 const cursor_on_life_color: Color = :numbered(46)
 
 pub fn Look.style(self) -> Style {
-  Style { color: if self is :alive { @color } else { :numbered(16) }, background: @color }
+  ink: Color = match self {
+    :alive => @color
+    :in_reach => :numbered(243)
+    :only_new | :only_old | :dead => black
+  }
+
+  Style { color: ink, background: @color }
 }
 
-// Whether a difference could have traveled here yet.
-fn is_in_reach(experiment: Experiment, cell: Cell) -> Bool {
-  (some(change), some(age)) = (experiment.change?.cell, experiment.age()) else return false
-  experiment.old_grid().distance(change, cell) <= age
+// The shade shows where a difference could have traveled by now. At the start of a challenge, it
+// shows where to look for the flip.
+fn is_shaded(app: App, cell: Cell) -> Bool {
+  if app.aiming_round() is some(round) { return round.is_worth_trying(cell) }
+
+  experiment = app.experiment()
+  (some(flip), some(age)) = (experiment.change?.cell, experiment.age()) else return false
+  experiment.old_grid().distance(flip, cell) <= age
 }
 
 fn look(app: App, cell: Cell) -> Look {
-  experiment = app.experiment
+  experiment = app.experiment()
   (in_old, in_new) = (experiment.old_grid().is_alive(cell), experiment.new_grid().is_alive(cell))
   match app.lens {
     :old_only => if in_old { :alive } else { :dead }
@@ -36,13 +47,18 @@ fn look(app: App, cell: Cell) -> Look {
       (true, true) => :alive
       (false, true) => :only_new
       (true, false) => :only_old
-      (false, false) => if is_in_reach(experiment, cell) { :in_reach } else { :dead }
+      (false, false) => if is_shaded(app, cell) { :in_reach } else { :dead }
     }
   }
 }
 
-// The cursor is hidden while time moves, since it would cover the cell that was just flipped.
-fn shows_cursor(app: App, cell: Cell) -> Bool { app.motion is :paused and cell == app.cursor }
+// The cursor is hidden while time moves and after a challenge's start, since it would cover the
+// cell that was flipped.
+fn shows_cursor(app: App, cell: Cell) -> Bool {
+  cell == app.cursor
+    and app.motion is :paused
+    and (app.round is none or app.aiming_round() is not none)
+}
 
 // Returns the positions to show along one axis. If they don't all fit, the cursor is in the middle.
 fn visible(side: Side, room: Size, cursor: Size) -> List<Size> {
@@ -51,12 +67,16 @@ fn visible(side: Side, room: Size, cursor: Size) -> List<Size> {
 }
 
 pub fn draw(edit frame: Frame, app: App) {
-  if app.is_close_up { draw_close_up(edit frame, app) } else { draw_overview(edit frame, app) }
+  if app.is_close_up or app.round is not none {
+    draw_close_up(edit frame, app)
+  } else {
+    draw_overview(edit frame, app)
+  }
 }
 
 // Each character shows two cells, one above the other, which makes them about square.
 fn draw_overview(edit frame: Frame, app: App) {
-  grid = app.experiment.old_grid()
+  grid = app.experiment().old_grid()
   xs = visible(grid.width, frame.columns, app.cursor.x)
   ys = visible(grid.height, 2 * frame.rows, app.cursor.y)
   for row in 0..ys.size.ceil_div(2) {
@@ -75,27 +95,39 @@ fn draw_overview(edit frame: Frame, app: App) {
 
 fn overview_color(app: App, cell: Cell) -> Color {
   if not shows_cursor(app, cell) { return look(app, cell).color }
-  if app.experiment.old_grid().is_alive(cell) { cursor_on_life_color } else { cursor_color }
+  if app.experiment().old_grid().is_alive(cell) { cursor_on_life_color } else { cursor_color }
 }
 
-// Each cell is two characters wide.
+// Each cell is two characters wide, or a multiple of that if the whole grid would still fit.
 fn draw_close_up(edit frame: Frame, app: App) {
-  grid = app.experiment.old_grid()
+  grid = app.experiment().old_grid()
+  scale = max(min(frame.columns / (2 * grid.width), frame.rows / grid.height), 1)
   xs = visible(grid.width, frame.columns / 2, app.cursor.x)
   for row, y in visible(grid.height, frame.rows, app.cursor.y) {
     for column, x in xs {
       (glyph, style) = close_up_tile(app, Cell { x, y })
-      frame.put(2 * column, row, glyph, style)
+      for line in 0..scale {
+        frame.put(2 * scale * column, scale * row + line, glyph.repeat(scale), style)
+      }
     }
   }
 }
 
 fn close_up_tile(app: App, cell: Cell) -> (Text, Style) {
   seen = look(app, cell)
-  if shows_cursor(app, cell) {
-    color: Color = if seen is :dead | :in_reach { cursor_color } else { :numbered(16) }
-    return ("[]", Style { color, background: seen.color, bold: true })
-  }
+  is_marked = app.round is some(round) and round.attempt.challenge.puzzle.marks(cell)
+  (glyph, style) = if is_marked { patch_tile(seen) } else { (seen.glyph, seen.style()) }
+  if not shows_cursor(app, cell) { return (glyph, style) }
 
-  (seen.glyph, seen.style())
+  color = if seen is :alive | :only_new { black } else { cursor_color }
+  ("[]", Style { color, background: style.background, bold: true })
+}
+
+fn patch_tile(seen: Look) -> (Str, Style) {
+  match seen {
+    :alive => ("##", Style { color: patch_style.background, background: patch_style.color })
+    :only_new => ("##", Style { color: patch_style.background, background: seen.color })
+    :only_old => (seen.glyph, Style { ..patch_style, color: seen.color, bold: true })
+    :in_reach | :dead => ("··", patch_style)
+  }
 }

@@ -120,9 +120,10 @@ fn best_challenge(
     if not solutions.is_empty() { candidates.push((puzzle, solutions)) }
   }
 
-  rng.shuffle(edit candidates)
+  // A patch near the middle is easier to think about than one whose surroundings wrap.
   (best, flips) = try candidates.min_by(((puzzle, solutions)) => {
-    (puzzle.goal != wanted, (solutions.size - ideal_solution_count).abs())
+    off_center = untouched.distance(untouched.moved(puzzle.patch, 1, 1), untouched.center())
+    (puzzle.goal != wanted, (solutions.size - ideal_solution_count).abs(), off_center)
   })
 
   Challenge.verified(best, flips[rng.below(flips.size)], flips.size)

@@ -41,6 +41,10 @@ table plain_action(key: Key) -> Action? {
   :char('w')               => :set_up(:wipe)
   :char('d')               => :set_up(:draw)
   :char('p')               => :set_up(:next_preset)
+  :char('c')               => :new_challenge
+  :escape                  => :leave_challenge
+  :char('h')               => :hint
+  :char('a')               => :answer
   :tab                     => :set_up(:switch_part)
   else                     => none
 }

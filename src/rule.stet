@@ -31,3 +31,15 @@ pub fn Rule.toggled(self, part: Part, count: Neighbors) -> Rule {
     :survival => Rule { ..self, survival: counts }
   }
 }
+
+// The usual way to write a rule, such as B3/S23 for Life.
+pub fn Rule.notation(self) -> Text { "B{digits(@birth)}/S{digits(@survival)}" }
+
+fn digits(counts: [Bool]) -> Text {
+  var text = ""
+  for count, is_chosen in counts {
+    if is_chosen { text.add_int(count) }
+  }
+
+  text
+}

@@ -4,6 +4,7 @@ import extra/tui { Run, Style }
 import ./app { App, Lens }
 import ./board { Look }
 import ./preset { Preset }
+import ./round { Round }
 import ./rule { Part }
 
 pub const width = 24
@@ -18,14 +19,14 @@ table describe(lens: Lens) -> Str {
 
 pub fn show(app: App) {
   ui.column(width: :fixed(width), gap: 1, () => {
-    ui.column(() => setup(app))
+    ui.column(() => if app.round is some(round) { briefing(round) } else { setup(app) })
     ui.column(() => legend(app))
     ui.column(() => cursor(app))
   })
 }
 
 fn setup(app: App) {
-  chosen = app.experiment.original.rule
+  chosen = app.experiment().original.rule
   ui.label("Rule: {Preset.of(chosen)?.title else "your own"}", style: Style { bold: true })
   for part in Part.all {
     var runs: List<Run> = [
@@ -49,21 +50,50 @@ fn setup(app: App) {
   ui.label("s again  [ ] density", style: muted)
 }
 
+fn briefing(round: Round) {
+  challenge = round.attempt.challenge
+  puzzle = challenge.puzzle
+  ui.label("Challenge {round.level}", style: Style { bold: true })
+  ui.label("Rule: {puzzle.rule.notation()}", style: muted)
+  ui.label("Flip one cell so that")
+  ui.styled_text(
+    [
+      Run { text: "the " },
+      Run { text: "··patch··", style: board.patch_style },
+      Run { text: " is " },
+      Run { text: puzzle.goal.name, style: Style { bold: true } },
+    ],
+    wraps: false,
+  )
+  ui.label("at generation {puzzle.deadline}.")
+  ui.label(
+    if puzzle.goal is :alive { "One live cell is enough." } else { "No cell in it may live." },
+    style: muted,
+  )
+  ui.label(
+    "{challenge.solution_count.with_noun("flip works", "flips work")}. Tries: {round.tries}",
+    style: muted,
+  )
+}
+
 fn legend(app: App) {
   ui.label("Showing {describe(app.lens)}")
   if app.lens is not :both { return }
   for look in [Look.alive, :only_new, :only_old, :in_reach] {
+    meaning = if look is :in_reach and app.aiming_round() is not none {
+      "where to look"
+    } else {
+      look.meaning
+    }
+
     ui.styled_text(
-      [
-        Run { text: look.glyph, style: look.style() },
-        Run { text: " {look.meaning}", style: muted },
-      ],
+      [Run { text: look.glyph, style: look.style() }, Run { text: " {meaning}", style: muted }],
       wraps: false,
     )
   }
 }
 
 fn cursor(app: App) {
-  state = if app.experiment.old_grid().is_alive(app.cursor) { "alive" } else { "empty" }
+  state = if app.experiment().old_grid().is_alive(app.cursor) { "alive" } else { "empty" }
   ui.label("Cursor {app.cursor.x},{app.cursor.y}: {state}")
 }

@@ -1,6 +1,6 @@
 // What the screen shows.
 import extra/term_ui as ui
-import extra/tui { Color, Run, Style }
+import extra/tui { Run, Style }
 import ./app { App, Motion }
 import ./board { Look }
 import ./chart
@@ -8,7 +8,8 @@ import ./experiment { Experiment }
 import ./grid { Side }
 import ./keys
 import ./sidebar
-import ./verdict { judge, region_count }
+import ./status
+import ./verdict { judge }
 
 const chart_rows = 4
 
@@ -46,8 +47,9 @@ pub fn show(edit app: App) {
       sidebar.show(app)
     })
 
-    ui.canvas(height: :fixed(1), (edit frame) => chart.draw_timeline(edit frame, app.experiment))
-    outcome(app.experiment)
+    ui.canvas(height: :fixed(1), (edit frame) => chart.draw_timeline(edit frame, app.experiment()))
+    status.show(app)
+    differences(app.experiment())
     footer(app)
   })
 }
@@ -56,64 +58,31 @@ fn title(app: App) {
   ui.styled_text(
     [
       Run { text: "One Cell Changed", style: Style { bold: true } },
-      Run { text: "   generation {app.experiment.generation()}" },
-      Run { text: "   {app.experiment.new_grid().population()} alive" },
+      Run { text: "   generation {app.experiment().generation()}" },
+      Run { text: "   {app.experiment().new_grid().population()} alive" },
       Run { text: "   {describe(app.motion)}, {app.speed()} a second", style: Style { dim: true } },
     ],
     wraps: false,
   )
 }
 
-// The verdict, and the chart below it.
-fn outcome(experiment: Experiment) {
-  (some(change), some(verdict)) = (experiment.change, judge(experiment)) else {
-    ui.label(advice(experiment))
-    ui.canvas(
-      height: :fixed(chart_rows),
-      (edit frame) => chart.draw_differences(edit frame, [], :usual),
-    )
-    return
-  }
-
-  differ = change.counts[change.counts.size - 1].with_noun("cell differs", "cells differ")
-  (word, color, details): (Text, Color, Text) = match verdict {
-    :healed(after) => (
-      "Healed",
-      chart.healed_color,
-      "the grids are identical since generation {change.generation + after}",
-    )
-    :apart(regions) =>
-      ("Still apart", Look.only_new.color, "{differ}, in {regions} of {region_count} regions")
-    :taken_over => ("Taken over", :red, "{differ}, across most of the grid")
-  }
-
-  ui.styled_text(
-    [
-      Run { text: word, style: Style { color, bold: true } },
-      Run { text: ": {details}." },
-      Run { text: " Flipped at {change.generation}.", style: Style { dim: true } },
-    ],
-    wraps: false,
-  )
-  bar_color = if verdict is :taken_over { color } else { Look.only_new.color }
+fn differences(experiment: Experiment) {
+  verdict = judge(experiment)
+  counts: List<Size> = if verdict is none { [] } else { experiment.change?.counts else [] }
+  color = if verdict is some(:taken_over) { status.taken_over_color } else { Look.only_new.color }
   ui.canvas(
     height: :fixed(chart_rows),
-    (edit frame) => chart.draw_differences(edit frame, change.counts, bar_color),
+    (edit frame) => chart.draw_differences(edit frame, counts, color),
   )
-}
-
-fn advice(experiment: Experiment) -> Text {
-  if experiment.change is some(change) {
-    return "The flip is still to come, at generation {change.generation}."
-  }
-
-  if experiment.original.furthest == 0 { return "Press Space, and let it run for a while." }
-  "Rewind with r, aim with the arrows, and flip one cell with f."
 }
 
 fn footer(app: App) {
   if app.notice is some(notice) { return ui.label(notice, style: Style { color: :yellow }) }
-  ui.label("Space run  r rewind  , . step  f flip  v view  z zoom  q quit", style: Style {
-    dim: true,
-  })
+  hints = if app.round is none {
+    "Space run  r rewind  , . step  f flip  z zoom  c challenge  q quit"
+  } else {
+    "f flip  , . step  h hint  a answer  c next  Esc free play  q quit"
+  }
+
+  ui.label(hints, style: Style { dim: true })
 }

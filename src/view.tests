@@ -1,6 +1,7 @@
 // A Session runs the view with no terminal.
 import extra/tui { Frame }
 import ./board { Look }
+import ./challenge { Challenge }
 import ./experiment { Experiment }
 import ./grid { Cell, Grid }
 import ./pictures { grid_of }
@@ -19,7 +20,7 @@ fn Player.new(columns: Int = 80, rows: Int = 24) -> Player {
 // Starts in Life on this grid, with the cursor at the top left.
 fn Player.on(picture: [Str]) -> Player {
   var player = Player.new()
-  player.app.experiment = Experiment.new(grid_of(picture), life)
+  player.app.sandbox = Experiment.new(grid_of(picture), life)
   player.app.cursor = Cell { x: 0, y: 0 }
   player
 }
@@ -28,7 +29,7 @@ fn Player.frame(edit self) -> Frame {
   @session.render((edit provider) => with ui.View = edit provider { show(edit @app) })
 }
 
-fn Player.grid(self) -> Grid { @app.experiment.old_grid() }
+fn Player.grid(self) -> Grid { @app.experiment().old_grid() }
 
 // Returns the text on the screen after these keys.
 fn Player.press(edit self, keys: Str) -> Text {
@@ -91,11 +92,12 @@ test "the cursor wraps, and Shift moves it further" {
 
 test "after a flip both histories run, and their disagreements are marked" {
   var player = Player.on(blinker)
+  player.session.resize((80, 14))  // A taller board would magnify the grid.
   _ = player.press("z" + up.repeat(5) + right + "f")
   expect close_up(player.wait(100ms)) == [
-    "            ",
-    "  ++--      ",
-    "  ++██      ",
+    ". . .       ",
+    ". ++--      ",
+    ". ++██      ",
     "    ██      ",
     "            ",
     "            ",
@@ -103,6 +105,11 @@ test "after a flip both histories run, and their disagreements are marked" {
   expect close_up(player.press("v"))[1] == "    ██      "
   expect close_up(player.press("v"))[1] == "  ██        "
   expect close_up(player.press("vu"))[1] == "    ██      "
+}
+
+test "a close-up is magnified if there's room" {
+  var player = Player.on(blinker)
+  expect close_up(player.press("z"))[4..] == ["    ████████", "    ████████"]
 }
 
 test "the overview colors two cells in each character" {
@@ -143,7 +150,7 @@ test "digits change the rule, and the same start runs again" {
   start = player.grid()
   screen = player.press(">f>6")
   expect screen.contains("Rule: HighLife") and screen.contains("> birth    ···3··6··")
-  expect screen.contains("generation 0 ") and player.app.experiment.change is none
+  expect screen.contains("generation 0 ") and player.app.experiment().change is none
   expect player.press("\t2089").contains("> survival 0··3····8")
   expect player.press(">").contains("Rule: your own")
   expect player.grid() == start.after(Rule.of([3, 6], [0, 3, 8]), 10)
@@ -168,6 +175,66 @@ test "cells are drawn by hand, but only at the start" {
   screen = player.press("d")
   expect screen.contains("drawn at generation 0") and screen.contains("generation 10   3 alive")
   expect not player.press("g").contains("drawn at")
+}
+
+fn Player.challenge(self) -> Challenge { (@app.round else panic("no challenge")).attempt.challenge }
+
+// Moves the cursor to the cell with the arrows, flips it, and waits for the result.
+fn Player.try_flip(edit self, cell: Cell) -> Text {
+  across = (cell.x - @app.cursor.x).floor_mod(challenge.width)
+  upward = (@app.cursor.y - cell.y).floor_mod(challenge.height)
+  _ = @press(right.repeat(across) + up.repeat(upward) + "f")
+  @wait(1s)
+}
+
+test "a challenge is missed, solved, and followed by a harder one" {
+  var player = Player.new()
+  var screen = player.press("c")
+  expect screen.contains("Challenge 1") and screen.contains("Rule: B3/S23")
+  expect screen.contains("is empty") and screen.contains("at generation 2.")
+  expect player.press(">").contains("With no flip: the patch isn't empty at generation 2.")
+
+  far_away = player.grid().moved(player.challenge().puzzle.patch, 13, 8)
+  expect player.try_flip(far_away).contains("Missed")
+  screen = player.try_flip(player.challenge().solution)
+  expect screen.contains("Solved") and screen.contains("Tries: 2") and screen.contains("paused")
+  expect not screen.contains("##")
+  expect player.press("c").contains("Challenge 2")
+}
+
+test "the answer can be shown, but doesn't earn a level" {
+  var player = Player.new()
+  _ = player.press("ca")
+  expect player.wait(1s).contains("Answer: the patch is empty")
+  expect player.try_flip(player.challenge().solution).contains("Answer")
+  expect player.press("c").contains("Challenge 1")
+}
+
+test "the shade always covers a solution, and a hint narrows it" {
+  var player = Player.new()
+  player.app.level = each(1..=6)
+  _ = player.press("c")
+  for keys in ["", "h"] {
+    _ = player.press(keys)
+    round = player.app.round else panic("no challenge")
+    expect round.is_worth_trying(player.challenge().solution)
+    row = List.filled_by(challenge.width, x => Cell { x, y: player.challenge().solution.y })
+    shaded = row.count(cell => round.is_worth_trying(cell))
+    expect shaded == if keys == "h" { 5 } else { 2 * player.app.level + 5 }
+  }
+}
+
+test "a challenge can't be edited, and leaves free play as it was" {
+  var player = Player.new()
+  _ = player.press(">f>")
+  before = player.app.sandbox
+  expect player.press("cf>sdw6p").contains("cells and rule are fixed")
+  expect player.press("\x1b").contains("generation 20 ") and player.app.sandbox == before
+}
+
+test "it says so if a rule has no challenge" {
+  var player = Player.new()
+  expect player.press("3\t23c").contains("No challenge was found") and player.app.round is none
 }
 
 test "s scatters new cells, on a grid that fits the window" {

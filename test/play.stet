@@ -12,6 +12,8 @@ const steps: List<(Text, Text)> = [
   ("<,", "generation 989 "),
   ("f.g", "Still apart: 1 cell differs"),
   (">".repeat(20), "generation 1189 "),
+  ("c", "Challenge 1"),
+  ("a", "Answer: the patch is"),
 ]
 
 // Plays the program's output on `screen`, which is a terminal emulator, until that shows `text`.

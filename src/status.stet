@@ -1,0 +1,66 @@
+// The line above the chart, which says how things stand or what to do next.
+import extra/term_ui as ui
+import extra/tui { Color, Run, Style }
+import ./app { App }
+import ./board { Look }
+import ./chart { healed_color }
+import ./experiment { Experiment }
+import ./round { Round }
+import ./verdict { judge, region_count }
+
+pub const taken_over_color: Color = :red
+
+pub fn show(app: App) {
+  if app.round is some(round) { progress(round) } else { outcome(app.sandbox) }
+}
+
+fn announce(word: Str, color: Color, details: Str) {
+  ui.styled_text(
+    [Run { text: word, style: Style { color, bold: true } }, Run { text: ": {details}" }],
+    wraps: false,
+  )
+}
+
+fn outcome(experiment: Experiment) {
+  change = experiment.change else {
+    if experiment.original.furthest == 0 {
+      return ui.label("Press Space, and let it run for a while.")
+    }
+
+    return ui.label("Rewind with r, aim with the arrows, and flip one cell with f.")
+  }
+
+  verdict = judge(experiment)
+    else return ui.label("The flip is still to come, at generation {change.generation}.")
+  differ = change.counts[change.counts.size - 1].with_noun("cell differs", "cells differ")
+  flipped = "Flipped at {change.generation}."
+  match verdict {
+    :healed(after) => announce(
+      "Healed",
+      healed_color,
+      "the grids are identical since generation {change.generation + after}. {flipped}",
+    )
+    :apart(regions) => announce(
+      "Still apart",
+      Look.only_new.color,
+      "{differ}, in {regions} of {region_count} regions. {flipped}",
+    )
+    :taken_over =>
+      announce("Taken over", taken_over_color, "{differ}, across most of the grid. {flipped}")
+  }
+}
+
+fn progress(round: Round) {
+  attempt = round.attempt
+  puzzle = attempt.challenge.puzzle
+  asked = "{puzzle.goal.name} at generation {puzzle.deadline}"
+  if attempt.is_solved() {
+    word = if round.saw_answer { "Answer" } else { "Solved" }
+    announce(word, healed_color, "the patch is {asked}. Press c for another.")
+  } else if not attempt.is_at_deadline() {
+    ui.label("Aim with the arrows and flip with f, to leave the patch {asked}.")
+  } else {
+    word = if attempt.experiment.change is none { "With no flip" } else { "Missed" }
+    announce(word, :yellow, "the patch isn't {asked}. Aim again with the arrows.")
+  }
+}
