@@ -27,6 +27,7 @@ pub type Action =
   | leave_challenge
   | hint
   | answer
+  | show_help
 
 // These choose a new start or a new rule, and so begin a new history.
 pub type Setup =
@@ -63,6 +64,7 @@ pub data App {
   gear: Gear = 2,
   lens: Lens = :both,
   is_close_up: Bool = false,
+  shows_help: Bool = false,
   density: Percent = first_preset.density,
   // The part of the rule that the digits change.
   part: Part = :birth,
@@ -110,6 +112,7 @@ pub fn App.apply(edit self, action: Action) {
     :leave_challenge => @leave_challenge()
     :hint => @hint()
     :answer => @answer()
+    :show_help => (@shows_help, @motion) = (true, :paused)
   }
 }
 

@@ -45,6 +45,24 @@ table plain_action(key: Key) -> Action? {
   :escape                  => :leave_challenge
   :char('h')               => :hint
   :char('a')               => :answer
+  :char('?')               => :show_help
   :tab                     => :set_up(:switch_part)
   else                     => none
 }
+
+pub const help: List<(Text, Text)> = [
+  ("Space  r", "run or pause, and rewind"),
+  (", .  < >", "go back or forward by 1, and by 10"),
+  ("g", "go back to the flip, and then to the start"),
+  ("- +", "slow down or speed up"),
+  ("arrows", "aim, and with Shift aim faster"),
+  ("f  u", "flip the cell, and undo the flip"),
+  ("v  z", "view the old or new history alone, and zoom"),
+  ("s  [ ]", "scatter again, and more thinly or thickly"),
+  ("w  d", "wipe the grid, and draw or erase a cell"),
+  ("Tab", "choose birth or survival"),
+  ("0-8  p", "change its neighbor counts, or take a preset"),
+  ("c  Esc", "start a challenge, and go back to free play"),
+  ("h  a", "get a challenge's hint, and its answer"),
+  ("q", "quit"),
+]

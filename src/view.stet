@@ -32,11 +32,18 @@ pub fn room_in(columns: Int, rows: Int) -> (Side, Side) {
 // This runs several times for each key or timer, so the game only changes inside a handler.
 pub fn show(edit app: App) {
   ui.intercept_keys(event => {
-    app.apply(keys.action_for(event) else return false)
+    if event is :key(:char('q'), :plain) {
+      ui.quit()
+    } else if app.shows_help {
+      if event is not :key(_, :plain) { return false }
+      app.shows_help = false
+    } else {
+      app.apply(keys.action_for(event) else return false)
+    }
+
     true
   })
 
-  if ui.is_pressed(:char('q')) { ui.quit() }
   if app.motion is not :paused and ui.every("tick", 1s / app.speed()) { app.tick() }
 
   ui.with_size((columns, rows) => {
@@ -52,6 +59,8 @@ pub fn show(edit app: App) {
     differences(app.experiment())
     footer(app)
   })
+
+  if app.shows_help { help() }
 }
 
 fn title(app: App) {
@@ -79,10 +88,17 @@ fn differences(experiment: Experiment) {
 fn footer(app: App) {
   if app.notice is some(notice) { return ui.label(notice, style: Style { color: :yellow }) }
   hints = if app.round is none {
-    "Space run  r rewind  , . step  f flip  z zoom  c challenge  q quit"
+    "Space run  r rewind  , . step  f flip  z zoom  c challenge  ? keys  q quit"
   } else {
-    "f flip  , . step  h hint  a answer  c next  Esc free play  q quit"
+    "f flip  , . step  h hint  a answer  c next  Esc free play  ? keys  q quit"
   }
 
   ui.label(hints, style: Style { dim: true })
+}
+
+fn help() {
+  ui.dialog("help", "Keys", width: :fixed(62), () => {
+    for (pressed, effect) in keys.help { ui.label("{pressed.pad_end(11)}{effect}") }
+    ui.label("Press any other key to go on.", style: Style { dim: true }, align: :right)
+  })
 }

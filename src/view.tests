@@ -237,6 +237,15 @@ test "it says so if a rule has no challenge" {
   expect player.press("3\t23c").contains("No challenge was found") and player.app.round is none
 }
 
+test "? lists the keys, and the key that closes the list does nothing else" {
+  var player = Player.new()
+  expect player.press(">?").contains("undo the flip")
+  screen = player.press("s")
+  expect not screen.contains("undo the flip") and screen.contains("generation 10 ")
+  _ = player.press("?q")
+  expect player.session.has_quit()
+}
+
 test "s scatters new cells, on a grid that fits the window" {
   var player = Player.new()
   first = player.grid()
@@ -252,5 +261,16 @@ test "s scatters new cells, on a grid that fits the window" {
 test "a screen of any size can be drawn" (columns: u8, rows: u8) {
   var player = Player.new()
   player.session.resize((Int(columns), Int(rows)))
-  _ = player.frame()
+  for keys in ["", ">f>", "z", "?"] { _ = player.press(keys) }
+}
+
+test "a challenge can be drawn in a small window" {
+  var player = Player.new()
+  _ = player.press("cf>")
+  for columns in [0, 1, 7, 8, 27, 28, 50] {
+    for rows in 0..12 {
+      player.session.resize((columns, rows))
+      expect player.frame().rows == rows
+    }
+  }
 }
