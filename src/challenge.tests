@@ -71,3 +71,12 @@ test "a flip that doesn't work, or isn't needed, makes no challenge" {
   expect Challenge.verified(puzzle, Cell { x: 0, y: 4 }, 1) is none
   expect Challenge.verified(Puzzle { ..puzzle, goal: :alive }, Cell { x: 0, y: 4 }, 1) is none
 }
+
+test "under any rule, a challenge needs its flip and is solved by it" (
+  chosen: Rule,
+  is_second: Bool,
+) {
+  set_time_limit(120s)
+  challenge = made(chosen, if is_second { 2 } else { 1 }) else return
+  expect solves(challenge.puzzle, challenge.solution) and not solves(challenge.puzzle, none)
+}
