@@ -8,7 +8,7 @@ pub table Preset | title: Str    | rule: Rule                             | dens
   day_and_night  | "Day & Night" | Rule.of([3, 6, 7, 8], [3, 4, 6, 7, 8]) | 50
   amoeba         | "Amoeba"      | Rule.of([3, 5, 7], [1, 3, 5, 8])       | 40
   maze           | "Maze"        | Rule.of([3], [1, 2, 3, 4, 5])          | 5
-  coral          | "Coral"       | Rule.of([3], [4, 5, 6, 7, 8])          | 25
+  coral          | "Coral"       | Rule.of([3], [4, 5, 6, 7, 8])          | 45
   anneal         | "Anneal"      | Rule.of([4, 6, 7, 8], [3, 5, 6, 7, 8]) | 50
   replicator     | "Replicator"  | Rule.of([1, 3, 5, 7], [1, 3, 5, 7])    | 5
 }
