@@ -43,7 +43,7 @@ pub fn Attempt.undo_flip(edit self) { @experiment.undo_flip() }
 pub fn Attempt.is_solved(self) -> Bool {
   // It's solved exactly when the deadline has come, and the flip left the patch as asked.
   claim result
-    == (@is_at_deadline()
+    == (@experiment.original.generation == @challenge.puzzle.deadline
       and @experiment.change is some(change)
       and ends_well(@challenge.puzzle, @challenge.puzzle.start.value.flipped(change.cell)))
 

@@ -1,5 +1,5 @@
 // The old history and, once a cell has been flipped, the new one. They move through time together.
-import ./automaton { lives }
+import ./automaton { becomes, lives }
 import ./grid { Cell, Grid }
 import ./history { History }
 import ./light_cone { far_cells_agree, is_one_flip, is_within }
@@ -57,10 +57,25 @@ pub fn Experiment.generation(self) -> Size { @original.generation }
 // The number of generations since the flip, or none if there's no flip or it's still to come.
 pub fn Experiment.age(self) -> Size? { Size.of(@generation() - (try @change).generation) }
 
-pub fn Experiment.old_grid(self) -> read Grid { @original.now.value }
+pub fn Experiment.old_grid(self) -> read Grid {
+  claim becomes(@original.start.value, @original.rule, @original.generation, result)
+
+  @original.now.value
+}
 
 // Until the flip, the two histories are the same one.
 pub fn Experiment.new_grid(self) -> read Grid {
+  claim if @change is some(change) and change.generation <= @original.generation {
+    becomes(
+      change.history.start.value,
+      @original.rule,
+      @original.generation - change.generation,
+      result,
+    )
+  } else {
+    result == @original.now.value
+  }
+
   if @change is some(change) and change.generation <= @generation() {
     change.history.now.value
   } else {
@@ -112,11 +127,7 @@ pub fn Experiment.go_to(edit self, generation: Size) {
   claim @generation() == generation and is_same_setup(self, old self)
 
   if generation < @generation() { @rewind_to(generation) }
-  while @generation() < generation {
-    invariant @generation() <= generation and is_same_setup(self, old self)
-
-    @advance()
-  }
+  while @generation() < generation { @advance() }
 }
 
 // Moving through time changes neither the start, nor the rule, nor the flip.

@@ -91,6 +91,12 @@ pub fn Grid.flip(edit self, cell: Cell) {
 
 pub fn Grid.flipped(self, cell: Cell) -> Grid {
   require @has(cell)
+  claim result.width == @width and result.height == @height
+  claim every y in 0..@height {
+    every x in 0..@width {
+      (result.rows[y][x] != @rows[y][x]) == (x == cell.x and y == cell.y)
+    }
+  }
 
   var grid = copy self
   grid.flip(cell)
@@ -129,6 +135,7 @@ pub fn Grid.after(self, rule: Rule, steps: Size) -> Grid {
 
   var grid = self
   for done in 0..steps {
+    // Each step carries on from the ones before it.
     invariant becomes(self, rule, done, grid)
 
     next = grid.next(rule)
