@@ -29,7 +29,7 @@ pub type Action =
   | answer
   | show_help
 
-// These choose a new start or a new rule, and so begin a new history.
+// These choose the start and the rule of free play. A new choice begins a new history.
 pub type Setup =
   | scatter
   | sparser
