@@ -13,8 +13,8 @@ const shift_left = "\x1b[1;2D"
 
 type Player { app: App, session: ui.Session }
 
-fn Player.new(columns: Int = 80, rows: Int = 24) -> Player {
-  Player { app: App.new(1, room_in(columns, rows)), session: ui.Session.new((columns, rows)) }
+fn Player.new(columns: Int = 80, rows: Int = 24, seed: Int = 1) -> Player {
+  Player { app: App.new(seed, room_in(columns, rows)), session: ui.Session.new((columns, rows)) }
 }
 
 // Starts in Life on this grid, with the cursor at the top left.
@@ -222,6 +222,61 @@ test "the shade always covers a solution, and a hint narrows it" {
     shaded = row.count(cell => round.is_worth_trying(cell))
     expect shaded == if keys == "h" { 5 } else { 2 * player.app.level + 5 }
   }
+}
+
+// Returns the two characters that show each cell of a challenge, in a window of 80 by 24.
+fn tiles_on(screen: Str) -> Map<Cell, Text> {
+  var tiles = Map<Cell, Text>()
+  for y, line in screen.lines()[1..challenge.height + 1] {
+    characters = line.pad_end(2 * challenge.width).char_list()
+    for x in 0..challenge.width {
+      tiles[Cell { x, y }] = "{characters[2 * x]}{characters[2 * x + 1]}"
+    }
+  }
+
+  tiles
+}
+
+// Returns the cells that are drawn otherwise than in the old history alone, which has no marks.
+fn Player.marked(edit self) -> Set<Cell> {
+  (plain, shown) = (tiles_on(@press("v")), tiles_on(@press("vv")))
+  Set.of(shown.filter_map((cell, tile) => if plain.get(cell) != tile { cell } else { none }))
+}
+
+// Returns the square of this side whose top left is at x, y. It wraps around the edges.
+fn square(x: Int, y: Int, side: Size) -> Set<Cell> {
+  Set.of(List.filled_by(side * side, i => Cell {
+    x: (x + i % side).floor_mod(challenge.width),
+    y: (y + i / side).floor_mod(challenge.height),
+  }))
+}
+
+// The cursor starts on the patch, where it could cover a mark.
+const out_of_the_way = "\x1b[1;2C\x1b[1;2C"
+
+test "a hint marks its whole square on a crowded board, across the edge" {
+  var player = Player.new(seed: 20)
+  _ = player.press("ppppch" + out_of_the_way)
+  expect player.marked() == square(4, 14, 5)
+  expect player.try_flip(Cell { x: 8, y: 0 }).contains("Solved")
+}
+
+test "the square before a hint is marked on live cells too, where its solutions are" {
+  var player = Player.new(seed: 24)
+  _ = player.press("c" + out_of_the_way)
+  expect player.marked() == square(5, 8, 7)
+  for (x, y) in [(5, 10), (5, 11), (6, 13), (6, 14), (7, 13), (7, 14)] {
+    expect player.grid().is_alive(Cell { x, y })
+    expect player.try_flip(Cell { x, y }).contains("Solved")
+    _ = player.press("g")
+  }
+}
+
+test "a hint is marked on the patch too" {
+  var player = Player.new(seed: 60)
+  _ = player.press("ppppch" + out_of_the_way)
+  expect player.marked() == square(13, 11, 5)
+  expect player.try_flip(Cell { x: 13, y: 15 }).contains("Solved")
 }
 
 test "a challenge can't be edited, and leaves free play as it was" {
