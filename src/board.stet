@@ -2,6 +2,7 @@
 import extra/tui { Color, Frame, Style }
 import ./app { App }
 import ./grid { Cell, Side }
+import ./round { Round }
 
 // The glyphs are for the close-up, where they tell cells apart even without color.
 pub table Look | color: Color   | glyph: Str | meaning: Str {
@@ -129,5 +130,28 @@ fn patch_tile(seen: Look) -> (Str, Style) {
     :only_new => ("##", Style { color: patch_style.background, background: seen.color })
     :only_old => (seen.glyph, Style { ..patch_style, color: seen.color, bold: true })
     :in_reach | :dead => ("··", patch_style)
+  }
+}
+
+// Whether the player is aiming with both histories showing, and the cell is neither under the
+// cursor nor the one that she flipped.
+spec fn is_in_plain_view(app: App, cell: Cell) -> Bool {
+  app.lens is :both
+    and app.round is some(round)
+    and round.attempt.experiment.original.generation == 0
+    and round.attempt.challenge.puzzle.start.value.has(cell)
+    and cell != app.cursor
+    and round.attempt.experiment.change?.cell != cell
+}
+
+// A cell's characters alone tell whether it's in the square of where to look, whether it's alive,
+// and whether it's in the patch: cells that differ in any of those are never drawn alike.
+pub proof fn tiles_hide_nothing(app: App, round: Round, a: Cell, b: Cell) {
+  require app.round == round, is_in_plain_view(app, a), is_in_plain_view(app, b)
+  claim if close_up_tile(app, a).0 == close_up_tile(app, b).0 {
+    puzzle = round.attempt.challenge.puzzle
+    round.is_worth_trying(a) == round.is_worth_trying(b)
+      and puzzle.start.value.is_alive(a) == puzzle.start.value.is_alive(b)
+      and puzzle.marks(a) == puzzle.marks(b)
   }
 }

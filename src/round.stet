@@ -1,8 +1,10 @@
 // A challenge as it's played: the tries, the help that was given, and whether it has been won.
 import random { Rng }
 import ./attempt { Attempt }
-import ./challenge { Challenge, Level }
+import ./automaton { lives }
+import ./challenge { Challenge, Level, ends_well }
 import ./grid { Cell }
+import ./light_cone { far_cells_agree, is_within }
 
 // A hint is a square that reaches this far from its middle.
 const hint_reach = 2
@@ -15,6 +17,11 @@ pub type Round {
   is_won: Bool = false,
   hint: Cell? = none,
 }
+  claim if @hint is some(middle) {
+    grid = @attempt.challenge.puzzle.start.value
+    solution = @attempt.challenge.solution
+    grid.has(middle) and is_within(grid, middle, hint_reach, solution.x, solution.y)
+  }
 
 pub fn Round.new(take challenge: Challenge, level: Level) -> Round {
   Round { attempt: Attempt.new(challenge), level }
@@ -56,4 +63,22 @@ pub fn Round.is_worth_trying(self, cell: Cell) -> Bool {
 
   half = challenge.patch_side / 2
   grid.distance(grid.moved(puzzle.patch, half, half), cell) <= half + puzzle.deadline
+}
+
+// With a hint or without, the square of where to look holds a flip that solves the challenge.
+pub proof fn square_holds_a_solution(round: Round) {
+  claim round.is_worth_trying(round.attempt.challenge.solution)
+
+  // A flip outside the square couldn't have changed the patch by the deadline.
+  (puzzle, solution) = (round.attempt.challenge.puzzle, round.attempt.challenge.solution)
+  (start, flipped) = (puzzle.start.value, puzzle.start.value.flipped(solution))
+  prove every y in puzzle.patch.y..puzzle.patch.y + challenge.patch_side {
+    every x in puzzle.patch.x..puzzle.patch.x + challenge.patch_side {
+      is_within(start, solution, puzzle.deadline, x, y)
+        or lives(flipped, puzzle.rule, puzzle.deadline, x, y)
+          == lives(start, puzzle.rule, puzzle.deadline, x, y)
+    }
+  } by {
+    far_cells_agree(start, puzzle.rule, 0, solution, flipped, puzzle.deadline, x, y)
+  }
 }

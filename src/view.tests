@@ -5,6 +5,7 @@ import ./challenge { Challenge }
 import ./experiment { Experiment }
 import ./grid { Cell, Grid }
 import ./pictures { grid_of }
+import ./preset { Preset }
 import ./rule { Rule, life }
 
 const up = "\x1b[A"
@@ -277,6 +278,40 @@ test "a hint is marked on the patch too" {
   _ = player.press("ppppch" + out_of_the_way)
   expect player.marked() == square(13, 11, 5)
   expect player.try_flip(Cell { x: 13, y: 15 }).contains("Solved")
+}
+
+table Aiming | keys: Str {
+  hint       | "h"
+  flip       | "f.g"
+  undo_flip  | "u"
+  look_ahead | ".,"
+  nudge      | "\x1b[D\x1b[A"
+  stride     | "\x1b[1;2C"
+}
+
+test "the board tells apart the square, live cells and the patch, in any challenge" (
+  seed: u8,
+  preset: Preset,
+  level: u8,
+  steps: [Aiming; 4],
+) {
+  set_time_limit(120s)
+  var player = Player.new(seed: seed)
+  player.app.level = 1 + level % 12
+  _ = player.press("p".repeat(Int(preset)) + "c")
+  if player.app.round is none { return }
+
+  for step in steps {
+    tiles = tiles_on(player.press(step.keys))
+    round = player.app.round else panic("no challenge")
+    puzzle = round.attempt.challenge.puzzle
+    var meanings = Map<Text, (Bool, Bool, Bool)>()
+    for cell, tile in tiles {
+      if cell == player.app.cursor or cell == round.attempt.experiment.change?.cell { continue }
+      facts = (round.is_worth_trying(cell), puzzle.start.value.is_alive(cell), puzzle.marks(cell))
+      expect meanings.get_or_insert(tile, facts) == facts
+    }
+  }
 }
 
 test "a challenge can't be edited, and leaves free play as it was" {
