@@ -13,6 +13,8 @@
 5. A change is called healed only when the two grids are identical.
 6. Every challenge is made from a flip that has been run and is known to solve it, and doing nothing never solves one.
 7. I'm told that I solved a challenge exactly when my flip leaves the patch as asked, at the generation asked.
+8. While I aim at generation 0 with both histories showing, the screen marks the whole "where to look" square and nothing else, and a cell in that square solves the challenge. Only the cursor and the cell that I last flipped may cover a mark.
+9. A mark never hides whether a cell is alive, or whether it's in the patch, even without color.
 
 ## Other rules
 - A scatter or a wipe makes a grid that fits the window, and is at least 16 by 16. A resize keeps the grid, and a board that's too small for it scrolls with the cursor.
@@ -25,6 +27,6 @@
 - The chart runs from the flip to the present. A bar for several generations shows the largest count, and a healed change stops being squeezed once it's down to half the chart.
 - A challenge is on a grid of 27 by 16, with a patch of 3 by 3. Level n has its deadline at generation n + 1, up to 12. Odd levels ask for an empty patch and even ones for a live one, where the grid allows it.
 - Any flip that works solves a challenge, and there's no limit on tries. Solving it raises the level, even after a hint, but not after the answer was shown.
-- A hint shades a square of 5 by 5 that holds a solution.
+- The "where to look" square is every cell near enough to affect the patch by the deadline. A hint replaces it with a square of 5 by 5, and asking again gives the same one. Both wrap at the edges.
 - If no challenge is found for a rule, the game says so and changes nothing. Free play is kept as it was during a challenge.
 - Without color, the game starts zoomed in, where each kind of cell has its own glyph.

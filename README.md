@@ -13,6 +13,13 @@ Press Space to run, `r` to rewind, the arrows to aim and `f` to flip. Orange cel
 
 Press `c` for a challenge under the current rule: find one flip, at generation 0, that leaves the purple patch alive or empty at a given generation. Each one that you solve makes the next look further ahead, up to 12 generations.
 
+While you aim, a green square marks where to look, and a hint makes it 5 by 5. Each kind of cell has its own characters, so the board can be read without color:
+
+| | Alive | Empty | Alive, in the patch | Empty, in the patch |
+|-|-|-|-|-|
+| In the square | `▒▒` | `.` | `@@` | `::` |
+| Outside it | `██` | blank | `##` | `··` |
+
 | Keys | What they do |
 |-|-|
 | Space, `r` | Run or pause, and rewind |
@@ -40,10 +47,13 @@ These hold for every grid, rule and flip.
 - A change is judged healed exactly when the two grids are identical, and its healing is dated to the first generation in which they were. The count that's charted is zero in just those generations.
 - Every challenge has a flip that solves it, and isn't solved by doing nothing. That holds because both cases are run whenever a challenge is made, and one that fails is thrown away.
 - A challenge is judged solved exactly when its deadline has come and the player's flip left the patch as asked.
+- The square of where to look holds a flip that solves the challenge, with a hint or without.
+- While you aim with both histories showing, the characters chosen for a cell are a mark exactly when it's in that square, and they tell whether it's alive and whether it's in the patch. That leaves out the cursor's cell and the one that you flipped. Putting those characters on the screen is only tested.
 
 ## What's only tested
 - That the keys do what they say, and that the board, the verdict's words and the chart show what was worked out. The board and the verdict are compared with a plain model under random rules.
 - The exact number of cells that differ, and when a change has taken over.
-- That a challenge is found for each well-known rule, how many flips solve it, its hint and its level.
+- That a challenge is found for each well-known rule, how many flips solve it, and its level.
+- The size and shape of the square of where to look, and the legend. The marks' colors were only checked by eye.
 
 Indexes and arithmetic that the compiler can't prove safe are checked as the program runs.

@@ -28,11 +28,19 @@ pub fn Look.style(self) -> Style {
   Style { color: ink, background: @color }
 }
 
-// The shade shows where a difference could have traveled by now. At the start of a challenge, it
-// shows where to look for the flip.
-fn is_shaded(app: App, cell: Cell) -> Bool {
-  if app.aiming_round() is some(round) { return round.is_worth_trying(cell) }
+// A mark shows where to look for a challenge's flip. Each kind of cell has its own, so that a mark
+// hides nothing, even without color. They're green, and the patch keeps its colors behind them.
+pub table Mark   | glyph: Str | color: Color   | background: Color {
+  alive          | "▒▒"       | :numbered(157) | :numbered(77)
+  empty          | ". "       | :numbered(157) | :numbered(22)
+  alive_in_patch | "@@"       | :numbered(22)  | patch_style.color
+  empty_in_patch | "::"       | :numbered(157) | patch_style.background
+}
 
+pub fn Mark.style(self) -> Style { Style { color: @color, background: @background, bold: true } }
+
+// The shade shows where a difference could have traveled by now.
+fn is_shaded(app: App, cell: Cell) -> Bool {
   experiment = app.experiment()
   (some(flip), some(age)) = (experiment.change?.cell, experiment.age()) else return false
   experiment.old_grid().distance(flip, cell) <= age
@@ -116,12 +124,32 @@ fn draw_close_up(edit frame: Frame, app: App) {
 
 fn close_up_tile(app: App, cell: Cell) -> (Text, Style) {
   seen = look(app, cell)
-  is_marked = app.round is some(round) and round.attempt.challenge.puzzle.marks(cell)
-  (glyph, style) = if is_marked { patch_tile(seen) } else { (seen.glyph, seen.style()) }
+  is_in_patch = app.round is some(round) and round.attempt.challenge.puzzle.marks(cell)
+  (glyph, style) = if is_marked(app, cell) and mark_for(seen, is_in_patch) is some(mark) {
+    (mark.glyph, mark.style())
+  } else if is_in_patch {
+    patch_tile(seen)
+  } else {
+    (seen.glyph, seen.style())
+  }
+
   if not shows_cursor(app, cell) { return (glyph, style) }
 
   color = if seen is :alive | :only_new { black } else { cursor_color }
   ("[]", Style { color, background: style.background, bold: true })
+}
+
+fn is_marked(app: App, cell: Cell) -> Bool {
+  app.lens is :both and app.aiming_round() is some(round) and round.is_worth_trying(cell)
+}
+
+// The cell that was flipped shows the flip instead of a mark.
+table mark_for(seen: Look, is_in_patch: Bool) -> Mark? {
+  :alive                 | false => :alive
+  :alive                 | true  => :alive_in_patch
+  :dead or :in_reach     | false => :empty
+  :dead or :in_reach     | true  => :empty_in_patch
+  :only_new or :only_old | _     => none
 }
 
 fn patch_tile(seen: Look) -> (Str, Style) {
@@ -153,5 +181,16 @@ pub proof fn tiles_hide_nothing(app: App, round: Round, a: Cell, b: Cell) {
     round.is_worth_trying(a) == round.is_worth_trying(b)
       and puzzle.start.value.is_alive(a) == puzzle.start.value.is_alive(b)
       and puzzle.marks(a) == puzzle.marks(b)
+  }
+}
+
+// Every cell of the square has the mark for its kind, and no other cell has a mark.
+pub proof fn marks_show_the_square(app: App, round: Round, cell: Cell, mark: Mark) {
+  require app.round == round, is_in_plain_view(app, cell)
+  claim (close_up_tile(app, cell).0 == mark.glyph) == {
+    puzzle = round.attempt.challenge.puzzle
+    round.is_worth_trying(cell)
+      and puzzle.start.value.is_alive(cell) == (mark is :alive | :alive_in_patch)
+      and puzzle.marks(cell) == (mark is :alive_in_patch | :empty_in_patch)
   }
 }

@@ -2,6 +2,7 @@
 import sockets { FakeSignals }
 import system { FakeEnv, FakeLog, FakeStdin, FakeStdout }
 import unix { FakeTerminal }
+import extra/tui
 
 with Env = FakeEnv.new(),
   Log = FakeLog.new(),
@@ -35,4 +36,23 @@ test "the terminal is put back after SIGTERM" {
 test "it says so if there's no terminal" {
   Terminal.attached = false
   expect main() == 1 and Log.lines.any(line => line.contains("can't use the terminal"))
+}
+
+test "marked and unmarked cells of each kind have their own characters, with color or without" {
+  run_as_written()
+  Env.arguments = ["--seed", "24"]
+  Env.vars["TERM"] = "xterm-256color"
+  if each(false, true) { Env.vars["NO_COLOR"] = "1" }
+  Stdin.after(1s, "ch")
+  Stdin.after(2s, "q")
+  expect main() == 0
+
+  // The game's screen is gone once the terminal has been put back.
+  (drawn, some(_)) = Stdout.out.cut_bytes("\x1b[?1049l") else panic("it wasn't put back")
+  var screen = tui.Pane.new(80, 24, 0)
+  _ = screen.push(drawn)
+  rows = screen.frame(0).text().lines()[1..].map(line => line.pad_end(80).char_list())
+  cells = [(5, 11), (5, 10), (6, 11), (6, 10), (7, 12), (8, 12), (7, 11), (8, 11)]
+  expect cells.map(((x, y)) => "{rows[y][2 * x]}{rows[y][2 * x + 1]}")
+    == ["▒▒", "██", ". ", "  ", "@@", "##", "::", "··"]
 }

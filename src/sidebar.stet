@@ -2,7 +2,7 @@
 import extra/term_ui as ui
 import extra/tui { Run, Style }
 import ./app { App, Lens }
-import ./board { Look }
+import ./board { Look, Mark }
 import ./preset { Preset }
 import ./round { Round }
 import ./rule { Part }
@@ -79,19 +79,31 @@ fn briefing(round: Round) {
 fn legend(app: App) {
   ui.label("Showing {describe(app.lens)}")
   if app.lens is not :both { return }
+  if app.aiming_round() is not none { return aiming_legend() }
   for look in [Look.alive, :only_new, :only_old, :in_reach] {
-    meaning = if look is :in_reach and app.aiming_round() is not none {
-      "where to look"
-    } else {
-      look.meaning
-    }
-
-    ui.styled_text(
-      [Run { text: look.glyph, style: look.style() }, Run { text: " {meaning}", style: muted }],
-      wraps: false,
-    )
+    ui.styled_text([look_sample(look), caption(look.meaning)], wraps: false)
   }
 }
+
+// This has no more rows than the usual legend, so the cursor's line fits below it.
+fn aiming_legend() {
+  flipped = [look_sample(:only_new), caption(""), look_sample(:only_old), caption("flipped")]
+  ui.styled_text([look_sample(:alive), caption("alive  ")] + flipped, wraps: false)
+  ui.label("Marks of where to look:")
+  marks_row(:alive, :alive_in_patch)
+  marks_row(:empty, :empty_in_patch)
+}
+
+fn marks_row(outside: Mark, inside: Mark) {
+  ui.styled_text(
+    [mark_sample(outside), caption("{outside.name}  "), mark_sample(inside), caption("in patch")],
+    wraps: false,
+  )
+}
+
+fn look_sample(look: Look) -> Run { Run { text: look.glyph, style: look.style() } }
+fn mark_sample(mark: Mark) -> Run { Run { text: mark.glyph, style: mark.style() } }
+fn caption(text: Str) -> Run { Run { text: " {text}", style: muted } }
 
 fn cursor(app: App) {
   state = if app.experiment().old_grid().is_alive(app.cursor) { "alive" } else { "empty" }

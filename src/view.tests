@@ -259,6 +259,9 @@ test "a hint marks its whole square on a crowded board, across the edge" {
   var player = Player.new(seed: 20)
   _ = player.press("ppppch" + out_of_the_way)
   expect player.marked() == square(4, 14, 5)
+  tiles = tiles_on(player.press(""))
+  expect square(4, 14, 5).count(cell => tiles.get(cell) is some("▒▒" | "@@")) == 22
+  expect tiles.get(Cell { x: 8, y: 1 }) == "@@" and tiles.get(Cell { x: 8, y: 2 }) == "@@"
   expect player.try_flip(Cell { x: 8, y: 0 }).contains("Solved")
 }
 
@@ -277,7 +280,56 @@ test "a hint is marked on the patch too" {
   var player = Player.new(seed: 60)
   _ = player.press("ppppch" + out_of_the_way)
   expect player.marked() == square(13, 11, 5)
+  expect tiles_on(player.press("")).get(Cell { x: 13, y: 15 }) == "@@"
   expect player.try_flip(Cell { x: 13, y: 15 }).contains("Solved")
+}
+
+test "a hint stays as it is, and is only marked at generation 0" {
+  var player = Player.new(seed: 24)
+  screen = player.press("ch")
+  expect player.marked() == square(3, 11, 5)
+  expect player.press("h") == screen
+  expect not player.press(".").contains("where to look") and player.marked().is_empty()
+  _ = player.press(",")
+  expect player.marked() == square(3, 11, 5)
+}
+
+test "the legend explains each mark, and leaves room for the cursor's line" {
+  var player = Player.new()
+  screen = player.press("c")
+  expect screen.contains("Marks of where to look:") and screen.contains("Cursor ")
+  expect screen.contains("▒▒ alive  @@ in patch") and screen.contains(".  empty  :: in patch")
+}
+
+test "a magnified board is marked in full" {
+  var player = Player.new(seed: 24)
+  player.session.resize((134, 40))
+
+  // Row 11 is the top of the hint, and each cell is four characters wide and two high.
+  for line in player.press("ch").lines()[23..25] {
+    expect line.starts_with("        ████. . ▒▒▒▒▒▒▒▒. . ::::········    ████")
+  }
+}
+
+test "at every level the marks make a square around a solution, which a hint makes 5 by 5" {
+  var player = Player.new()
+  player.app.level = each(1..=11)
+  _ = player.press("c")
+  (puzzle, solution) = (player.challenge().puzzle, player.challenge().solution)
+  var in_reach = square(
+    puzzle.patch.x - puzzle.deadline,
+    puzzle.patch.y - puzzle.deadline,
+    2 * puzzle.deadline + 3,
+  )
+  expect in_reach.has(solution)
+  _ = in_reach.swap_remove(player.app.cursor)  // The cursor covers its mark.
+  expect player.marked() == in_reach
+
+  player.app.cursor = player.grid().moved(solution, 10, 0)
+  _ = player.press("h")
+  marked = player.marked()
+  expect square(solution.x - 4, solution.y - 4, 5)
+    .any(corner => marked == square(corner.x, corner.y, 5))
 }
 
 table Aiming | keys: Str {
