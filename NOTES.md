@@ -1,9 +1,7 @@
 # Notes
 
 ## Open questions
-- **When is a patch "alive"?** Taken as the opposite of empty: at least one of its cells is alive. The other reading is that all of them are.
-- **When has a change "taken over"?** The spec only defines healing. Here the grid is cut into 4 by 4 regions, and a change has taken over while at least 12 of the 16 hold a difference.
-- **When may a challenge's flip be made?** Only at generation 0, since a flip at the last moment would solve any "alive" challenge.
+None.
 
 ## Rules that must always hold
 1. Every cell is born, survives or dies by the rule that I chose, and the grid wraps at all four edges.
@@ -24,8 +22,11 @@
 - Changing a neighbor count runs the same start again from generation 0. Taking a preset scatters new cells, at a density that suits it. Both drop the flip.
 - Cells are drawn only at generation 0, and drawing drops the flip.
 - Moving the cursor pauses. In a challenge it also goes back to generation 0.
+- A change has taken over while at least 12 of the grid's 16 regions, 4 by 4, hold a difference.
 - The chart runs from the flip to the present. A bar for several generations shows the largest count, and a healed change stops being squeezed once it's down to half the chart.
 - A challenge is on a grid of 27 by 16, with a patch of 3 by 3. Level n has its deadline at generation n + 1, up to 12. Odd levels ask for an empty patch and even ones for a live one, where the grid allows it.
+- A patch is alive if at least one of its cells is.
+- A challenge's flip is made at generation 0.
 - Any flip that works solves a challenge, and there's no limit on tries. Solving it raises the level, even after a hint, but not after the answer was shown.
 - The "where to look" square is every cell near enough to affect the patch by the deadline. A hint replaces it with a square of 5 by 5, and asking again gives the same one. Both wrap at the edges.
 - If no challenge is found for a rule, the game says so and changes nothing. Free play is kept as it was during a challenge.
