@@ -1,5 +1,6 @@
 // The old history and, once a cell has been flipped, the new one. They move through time together.
 import ./automaton { becomes, lives }
+import ./counting { Fork, cells_apart, grids_give_the_count, one_flip_counts_one }
 import ./grid { Cell, Grid }
 import ./history { History }
 import ./light_cone { far_cells_agree, is_one_flip, is_within }
@@ -27,6 +28,15 @@ spec fn agree(start: Grid, rule: Rule, generation: Int, flipped: Grid, age: Int)
   }
 }
 
+spec fn fork_of(original: History, change: Change) -> Fork {
+  Fork {
+    start: original.start.value,
+    rule: original.rule,
+    generation: change.generation,
+    flipped: change.history.start.value,
+  }
+}
+
 pub type Experiment { pub readonly original: History, pub readonly change: Change? = none }
   claim if @change is some(change) {
     change.history.rule == @original.rule
@@ -43,6 +53,10 @@ pub type Experiment { pub readonly original: History, pub readonly change: Chang
   claim if @change is some(change) {
     change.counts.size == change.history.generation + 1
       and every age, count in change.counts { (count == 0) == agree_at(@original, change, age) }
+  }
+  // Each count is exactly the number of cells that differed in its generation.
+  claim if @change is some(change) {
+    every age, count in change.counts { count == cells_apart(fork_of(@original, change), age) }
   }
 
 pub fn Experiment.new(take start: Grid, rule: Rule) -> Experiment {
@@ -93,7 +107,9 @@ pub fn Experiment.flip(edit self, cell: Cell) {
     and change.history.start.value == @old_grid().flipped(cell)
 
   history = History.new(@old_grid().flipped(cell), @original.rule)
-  @change = Change { cell, generation: @generation(), history, counts: [1] }
+  forked = Change { cell, generation: @generation(), history, counts: [1] }
+  proof one_flip_counts_one(fork_of(@original, forked), cell)
+  @change = forked
 }
 
 pub fn Experiment.undo_flip(edit self) {
@@ -108,6 +124,12 @@ pub fn Experiment.advance(edit self) {
   @original.advance()
   if edit @change is some(change) and change.generation < @original.generation {
     change.history.advance()
+    proof grids_give_the_count(
+      fork_of(@original, change),
+      change.history.generation,
+      @original.now.value,
+      change.history.now.value,
+    )
     change.counts.push(@original.now.value.count_differences(change.history.now.value))
   }
 }

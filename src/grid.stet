@@ -1,6 +1,7 @@
 // A rectangle of cells whose edges wrap around.
 import random { Rng }
 import ./automaton { becomes, carries_on, lives }
+import ./counting { differences, differences_in_row }
 import ./light_cone { is_within }
 import ./rule { Rule }
 
@@ -49,9 +50,15 @@ pub fn Grid.count_differences(self, other: Grid) -> Size {
     every x in 0..@width { @rows[y][x] == other.rows[y][x] }
   }
 
+  claim result == differences(self, other, @height)
+
   var count: Size = 0
   for y, row in @rows {
+    invariant count == differences(self, other, y)
+
     for x, is_alive in row {
+      invariant count == differences(self, other, y) + differences_in_row(self, other, y, x)
+
       if is_alive != other.rows[y][x] { count += 1 }
     }
   }
