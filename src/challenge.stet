@@ -38,6 +38,9 @@ pub type Challenge {
   claim not ends_well(@puzzle, @puzzle.start.value)
 
 pub fn Puzzle.marks(self, cell: Cell) -> Bool {
+  // The cells that are drawn as the patch are the nine that `ends_well` judges.
+  claim result == (@patch.x <= cell.x <= @patch.x + 2 and @patch.y <= cell.y <= @patch.y + 2)
+
   0 <= cell.x - @patch.x < patch_side and 0 <= cell.y - @patch.y < patch_side
 }
 
@@ -66,6 +69,8 @@ fn Puzzle.run_from(self, first: Grid) -> Bool {
 
 // The only way to make a Challenge. It runs the flip, so the search below needn't be trusted.
 fn Challenge.verified(take puzzle: Puzzle, solution: Cell, solution_count: Size) -> Challenge? {
+  claim if result is some(made) { made.puzzle == puzzle }
+
   start = puzzle.start.value
   if puzzle.run_from(start) or not puzzle.run_from(start.flipped(solution)) { return none }
   Challenge { puzzle, solution, solution_count }
@@ -79,6 +84,14 @@ const ideal_solution_count = 6
 
 // Returns none if it finds no flip that matters, as under a rule that kills every cell.
 pub fn Challenge.make(rule: Rule, level: Level, edit rng: Rng) -> Challenge? {
+  // It's played under the rule that was chosen, and level n ends at generation n + 1, up to 12.
+  claim if result is some(made) {
+    made.puzzle.rule == rule
+      and made.puzzle.deadline == min(level + 1, 12)
+      and made.puzzle.start.value.width == 27
+      and made.puzzle.start.value.height == 16
+  }
+
   deadline = min(level + 1, max_deadline)
   wanted: Goal = if level % 2 == 1 { :empty } else { :alive }
   for attempt in 0..scatters_to_try {
@@ -106,6 +119,10 @@ fn best_challenge(
   wanted: Goal,
   edit rng: Rng,
 ) -> Challenge? {
+  claim if result is some(made) {
+    made.puzzle.start == start and made.puzzle.rule == rule and made.puzzle.deadline == deadline
+  }
+
   untouched = start.value.after(rule, deadline)
   var runs = List<(Cell, Grid)>()
   for flip in cells(width, height) {
@@ -114,6 +131,10 @@ fn best_challenge(
 
   var candidates = List<(Puzzle, List<Cell>)>()
   for patch in cells(width - patch_side + 1, height - patch_side + 1) {
+    invariant every (each, _) in candidates {
+      each.start == start and each.rule == rule and each.deadline == deadline
+    }
+
     goal: Goal = if is_empty(untouched, patch) { :alive } else { :empty }
     puzzle = Puzzle { start, rule, patch, goal, deadline }
     solutions = runs.filter_map(((flip, end)) => if puzzle.is_met_by(end) { flip } else { none })

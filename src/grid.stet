@@ -19,11 +19,16 @@ pub type Grid {
   claim every row in @rows { row.size == @width }
 
 pub fn Grid.empty(width: Side, height: Side) -> Grid {
+  claim result.width == width and result.height == height
+  claim every row in result.rows { not row.has(true) }
+
   Grid { width, height, rows: List.filled(height, List.filled(width, false)) }
 }
 
 // Each cell has a chance of `density` in 100 to be alive.
 pub fn Grid.scattered(width: Side, height: Side, density: Percent, edit rng: Rng) -> Grid {
+  claim result.width == width and result.height == height
+
   var grid = Grid.empty(width, height)
   for y in 0..height {
     for x in 0..width {

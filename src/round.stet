@@ -2,7 +2,7 @@
 import random { Rng }
 import ./attempt { Attempt }
 import ./automaton { lives }
-import ./challenge { Challenge, Level, ends_well }
+import ./challenge { Challenge, Level, Puzzle, ends_well }
 import ./grid { Cell }
 import ./light_cone { far_cells_agree, is_within }
 
@@ -55,8 +55,25 @@ pub fn Round.next_level(self) -> Level {
   if @is_won { @level + 1 } else { @level }
 }
 
+// Whether a difference at this cell could travel to some cell of the patch by the deadline.
+spec fn can_reach_patch(puzzle: Puzzle, cell: Cell) -> Bool {
+  any y in puzzle.patch.y..puzzle.patch.y + 3 {
+    any x in puzzle.patch.x..puzzle.patch.x + 3 {
+      is_within(puzzle.start.value, cell, puzzle.deadline, x, y)
+    }
+  }
+}
+
 // Whether this cell is in the hint or, without one, is near enough to affect the patch in time.
 pub fn Round.is_worth_trying(self, cell: Cell) -> Bool {
+  require @attempt.challenge.puzzle.start.value.has(cell)
+  claim result
+    == if @hint is some(middle) {
+      is_within(@attempt.challenge.puzzle.start.value, middle, 2, cell.x, cell.y)
+    } else {
+      can_reach_patch(@attempt.challenge.puzzle, cell)
+    }
+
   puzzle = @attempt.challenge.puzzle
   grid = puzzle.start.value
   if @hint is some(middle) { return grid.distance(middle, cell) <= hint_reach }

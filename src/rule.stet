@@ -10,6 +10,10 @@ pub type Part = birth | survival
 pub const life = Rule.of([3], [2, 3])
 
 pub fn Rule.of(birth: [Neighbors], survival: [Neighbors]) -> Rule {
+  claim every count in 0..9 {
+    result.birth[count] == birth.has(count) and result.survival[count] == survival.has(count)
+  }
+
   var rule = Rule { birth: [false; 9], survival: [false; 9] }
   for count in birth { rule.birth[count] = true }
   for count in survival { rule.survival[count] = true }
@@ -24,6 +28,12 @@ pub fn Rule.counts(self, part: Part) -> [Bool; 9] {
 }
 
 pub fn Rule.toggled(self, part: Part, count: Neighbors) -> Rule {
+  // One neighbor count of one part changes, and nothing else does.
+  claim every n in 0..9 {
+    (result.birth[n] != @birth[n]) == (part is :birth and n == count)
+      and (result.survival[n] != @survival[n]) == (part is :survival and n == count)
+  }
+
   var counts = @counts(part)
   counts[count] = not counts[count]
   match part {
