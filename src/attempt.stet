@@ -13,6 +13,9 @@ pub type Attempt { pub readonly challenge: Challenge, pub readonly experiment: E
   }
 
 pub fn Attempt.new(take challenge: Challenge) -> Attempt {
+  claim result.challenge == challenge and result.experiment.generation() == 0
+  claim result.experiment.change is none
+
   experiment = Experiment.new(challenge.puzzle.start.value, challenge.puzzle.rule)
   Attempt { challenge, experiment }
 }
@@ -33,6 +36,7 @@ pub fn Attempt.go_to(edit self, generation: Size) {
 pub fn Attempt.flip(edit self, cell: Cell) {
   require @challenge.puzzle.start.value.has(cell)
   claim @challenge == old @challenge and @experiment.change?.cell == cell
+  claim @experiment.generation() == 0
 
   @experiment.go_to(0)
   @experiment.flip(cell)

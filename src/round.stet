@@ -22,12 +22,29 @@ pub type Round {
     solution = @attempt.challenge.solution
     grid.has(middle) and is_within(grid, middle, hint_reach, solution.x, solution.y)
   }
+  claim every method {
+    @attempt.challenge == old @attempt.challenge and @level == old @level
+  }
+  // A win is never taken back, and is only given for a solve before the answer was shown.
+  claim every method {
+    if @is_won != old @is_won { @is_won and @attempt.is_solved() and not @saw_answer }
+  }
+  claim every method except [show_answer] { @saw_answer == old @saw_answer }
+  // Asking again gives the same hint, or several would pin down the answer.
+  claim every method {
+    if old @hint is not none { @hint == old @hint }
+  }
 
 pub fn Round.new(take challenge: Challenge, level: Level) -> Round {
+  claim result.attempt.challenge == challenge and result.level == level
+  claim not result.is_won and not result.saw_answer and result.hint is none
+
   Round { attempt: Attempt.new(challenge), level }
 }
 
 pub fn Round.go_to(edit self, generation: Size) {
+  claim if @attempt.is_solved() and not @saw_answer { @is_won }
+
   @attempt.go_to(generation)
   if @attempt.is_solved() and not @saw_answer { @is_won = true }
 }
@@ -39,7 +56,6 @@ pub fn Round.try_flip(edit self, cell: Cell) {
 
 pub fn Round.undo_flip(edit self) { @attempt.undo_flip() }
 
-// Asking again gives the same hint, or several would pin down the answer.
 pub fn Round.give_hint(edit self, edit rng: Rng) {
   if @hint is not none { return }
   (right, down) = (rng.between(-hint_reach, hint_reach), rng.between(-hint_reach, hint_reach))
@@ -47,11 +63,15 @@ pub fn Round.give_hint(edit self, edit rng: Rng) {
 }
 
 pub fn Round.show_answer(edit self) {
+  claim @saw_answer
+
   @saw_answer = true
   @attempt.flip(@attempt.challenge.solution)
 }
 
 pub fn Round.next_level(self) -> Level {
+  claim result == @level + Int(@is_won)
+
   if @is_won { @level + 1 } else { @level }
 }
 

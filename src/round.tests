@@ -1,0 +1,53 @@
+import ./rule { life }
+
+fn new_round() -> Round {
+  var rng = random.new(1)
+  Round.new(Challenge.make(life, 3, edit rng) else panic("none was found"), 3)
+}
+
+fn Round.solve(edit self) {
+  @try_flip(@attempt.challenge.solution)
+  @go_to(100)
+}
+
+test "the level rises once the deadline shows a solve, even after a hint" {
+  var round = new_round(), rng = random.new(1)
+  round.give_hint(edit rng)
+  round.go_to(100)
+  round.try_flip(round.attempt.challenge.solution)
+  round.go_to(3)
+  expect round.next_level() == 3
+  round.go_to(4)
+  expect round.next_level() == 4
+}
+
+test "a win is kept, and counts once" {
+  var round = new_round()
+  round.solve()
+  round.solve()
+  round.undo_flip()
+  round.go_to(100)
+  expect not round.attempt.is_solved() and round.next_level() == 4
+  round.show_answer()
+  round.go_to(100)
+  expect round.next_level() == 4 and round.tries == 2
+}
+
+test "a solve after the answer was shown doesn't raise the level" {
+  var round = new_round()
+  round.show_answer()
+  round.solve()
+  expect round.attempt.is_solved() and round.next_level() == 3
+}
+
+test "a hint doesn't give away where in it the solution is" {
+  round = new_round()
+  var middles = Set<Cell>(), rng = random.new(1)
+  for _ in 0..300 {
+    var hinted = copy round
+    hinted.give_hint(edit rng)
+    middles.add(hinted.hint else panic("no hint"))
+  }
+
+  expect middles.size == 25
+}
