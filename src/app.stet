@@ -1,7 +1,7 @@
 // The state of the game, and what the player can do to it. It knows nothing about the screen.
 import random { Rng }
 import ./challenge { Challenge, Level }
-import ./experiment { Experiment }
+import ./experiment { Experiment, is_same_setup }
 import ./grid { Cell, Grid, Percent, Side }
 import ./preset { Preset }
 import ./round { Round }
@@ -73,6 +73,8 @@ pub data App {
 }
 
 pub fn App.new(seed: Int, room: (Side, Side)) -> App {
+  claim has_cursor_on_grid(result)
+
   var rng = random.new(seed)
   grid = Grid.scattered(room.0, room.1, first_preset.density, edit rng)
   App { rng, room, cursor: grid.center(), sandbox: Experiment.new(grid, first_preset.rule) }
@@ -88,7 +90,68 @@ pub fn App.aiming_round(self) -> read Round? {
   if @round is some(round) and round.attempt.experiment.generation() == 0 { round } else { none }
 }
 
+spec fn has_cursor_on_grid(app: App) -> Bool {
+  if app.round is some(round) {
+    round.attempt.challenge.puzzle.start.value.has(app.cursor)
+  } else {
+    app.sandbox.original.start.value.has(app.cursor)
+  }
+}
+
+// The level of the next challenge to be started.
+spec fn App.next_level(self) -> Int {
+  if @round is some(round) { round.next_level() } else { @level }
+}
+
 pub fn App.apply(edit self, action: Action) {
+  claim if has_cursor_on_grid(old self) { has_cursor_on_grid(self) }
+
+  // Free play is kept as it was during a challenge, and on the way in and out.
+  claim if old @round is not none or @round is not none { @sandbox == old @sandbox }
+
+  // Only setting up changes the old history, and only that, a flip or an undo changes the new one.
+  claim if action is not :set_up(_) {
+    @sandbox.original.start == (old @sandbox).original.start
+      and @sandbox.original.rule == (old @sandbox).original.rule
+  }
+
+  claim if not (action is :set_up(_) | :flip | :undo_flip) { is_same_setup(@sandbox, old @sandbox) }
+
+  // The cell that's flipped is the cursor's: now in free play, and at generation 0 in a challenge.
+  claim if action is :flip {
+    @experiment().change is some(change)
+      and change.cell == old @cursor
+      and change.generation == if @round is none { (old @sandbox).generation() } else { 0 }
+  }
+
+  // Moving the cursor pauses. In a challenge it also goes back to generation 0.
+  claim if action is :move(_, _) {
+    @motion is :paused
+      and @experiment().generation() == if @round is none { (old @sandbox).generation() } else { 0 }
+  }
+
+  // A challenge is kept until it's left, or replaced by one under the rule of free play.
+  claim if not (action is :new_challenge | :leave_challenge) {
+    @round?.attempt.challenge == (old @round)?.attempt.challenge
+  }
+
+  claim if @round != old @round and action is :new_challenge {
+    @round is some(round)
+      and round.attempt.challenge.puzzle.rule == @sandbox.original.rule
+      and round.level == (old self).next_level()
+  }
+
+  // Only solving a challenge raises the level, so leaving or skipping one keeps it.
+  claim if action is :new_challenge | :leave_challenge { @next_level() == (old self).next_level() }
+
+  // Changing a neighbor count runs the same start again from generation 0, with no flip.
+  claim if action is :set_up(:toggle(count)) and @round is none {
+    @sandbox.original.start.value == (old @sandbox).original.start.value
+      and @sandbox.original.rule == (old @sandbox).original.rule.toggled(old @part, count)
+      and @sandbox.generation() == 0
+      and @sandbox.change is none
+  }
+
   @notice = none
   match action {
     :run_or_pause => @motion = if @motion is :paused { :running } else { :paused }
@@ -123,6 +186,11 @@ pub fn App.speed(self) -> Int {
 
 // Call this `speed` times a second.
 pub fn App.tick(edit self) {
+  claim if has_cursor_on_grid(old self) { has_cursor_on_grid(self) }
+  claim is_same_setup(@sandbox, old @sandbox)
+  claim if @round is not none { @sandbox == old @sandbox }
+  claim @round?.attempt.challenge == (old @round)?.attempt.challenge
+
   match @motion {
     :paused => {}
     :running => @travel(1)
@@ -132,6 +200,14 @@ pub fn App.tick(edit self) {
 
 // Moves forward or back by some generations, and stops at the first or at a deadline.
 fn App.travel(edit self, steps: Int) {
+  spec wanted = max((old self).experiment().generation() + steps, 0)
+  claim @experiment().generation()
+    == if @round is some(round) {
+      min(wanted, round.attempt.challenge.puzzle.deadline)
+    } else {
+      wanted
+    }
+
   target = max(@experiment().generation() + steps, 0)
   if edit @round is some(round) {
     round.go_to(target)
