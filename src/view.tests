@@ -1,52 +1,11 @@
-// A Session runs the view with no terminal.
-import extra/tui { Frame }
 import ./board { Look }
-import ./challenge { Challenge }
+import ./challenge
 import ./experiment { Experiment }
-import ./grid { Cell, Grid }
+import ./grid { Cell }
 import ./pictures { grid_of }
+import ./player { Player, right, shift_left, up }
 import ./preset { Preset }
 import ./rule { Rule, life }
-
-const up = "\x1b[A"
-const right = "\x1b[C"
-const shift_left = "\x1b[1;2D"
-
-type Player { app: App, session: ui.Session }
-
-fn Player.new(columns: Int = 80, rows: Int = 24, seed: Int = 1) -> Player {
-  Player { app: App.new(seed, room_in(columns, rows)), session: ui.Session.new((columns, rows)) }
-}
-
-// Starts in Life on this grid, with the cursor at the top left.
-fn Player.on(picture: [Str]) -> Player {
-  var player = Player.new()
-  player.app.sandbox = Experiment.new(grid_of(picture), life)
-  player.app.cursor = Cell { x: 0, y: 0 }
-  player
-}
-
-fn Player.frame(edit self) -> Frame {
-  @session.render((edit provider) => with ui.View = edit provider { show(edit @app) })
-}
-
-fn Player.grid(self) -> Grid { @app.experiment().old_grid() }
-
-// Returns the text on the screen after these keys.
-fn Player.press(edit self, keys: Str) -> Text {
-  @session.send_keys(keys, uses_alt: false)
-  @frame().text()
-}
-
-// Lets the time pass in small steps, as the event loop would.
-fn Player.wait(edit self, time: Duration) -> Text {
-  for _ in 0..time.ms() / 25 {
-    @session.advance(25ms)
-    _ = @frame()
-  }
-
-  @frame().text()
-}
 
 test "Space runs and pauses, at the chosen speed" {
   var player = Player.new()
@@ -176,16 +135,6 @@ test "cells are drawn by hand, but only at the start" {
   screen = player.press("d")
   expect screen.contains("drawn at generation 0") and screen.contains("generation 10   3 alive")
   expect not player.press("g").contains("drawn at")
-}
-
-fn Player.challenge(self) -> Challenge { (@app.round else panic("no challenge")).attempt.challenge }
-
-// Moves the cursor to the cell with the arrows, flips it, and waits for the result.
-fn Player.try_flip(edit self, cell: Cell) -> Text {
-  across = (cell.x - @app.cursor.x).floor_mod(challenge.width)
-  upward = (@app.cursor.y - cell.y).floor_mod(challenge.height)
-  _ = @press(right.repeat(across) + up.repeat(upward) + "f")
-  @wait(1s)
 }
 
 test "a challenge is missed, solved, and followed by a harder one" {

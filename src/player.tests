@@ -1,0 +1,62 @@
+// Plays the game by its keys. A Session runs the view with no terminal.
+import extra/term_ui as ui
+import extra/tui { Frame }
+import ./app { App }
+import ./challenge { Challenge }
+import ./experiment { Experiment }
+import ./grid { Cell, Grid }
+import ./pictures { grid_of }
+import ./rule { life }
+import ./view { room_in, show }
+
+pub const up = "\x1b[A"
+pub const right = "\x1b[C"
+pub const shift_left = "\x1b[1;2D"
+
+pub data Player { app: App, session: ui.Session }
+
+pub fn Player.new(columns: Int = 80, rows: Int = 24, seed: Int = 1) -> Player {
+  Player { app: App.new(seed, room_in(columns, rows)), session: ui.Session.new((columns, rows)) }
+}
+
+// Starts in Life on this grid, with the cursor at the top left.
+pub fn Player.on(picture: [Str]) -> Player {
+  var player = Player.new()
+  player.app.sandbox = Experiment.new(grid_of(picture), life)
+  player.app.cursor = Cell { x: 0, y: 0 }
+  player
+}
+
+pub fn Player.frame(edit self) -> Frame {
+  @session.render((edit provider) => with ui.View = edit provider { show(edit @app) })
+}
+
+pub fn Player.grid(self) -> Grid { @app.experiment().old_grid() }
+
+// Returns the text on the screen after these keys.
+pub fn Player.press(edit self, keys: Str) -> Text {
+  @session.send_keys(keys, uses_alt: false)
+  @frame().text()
+}
+
+// Lets the time pass in small steps, as the event loop would.
+pub fn Player.wait(edit self, time: Duration) -> Text {
+  for _ in 0..time.ms() / 25 {
+    @session.advance(25ms)
+    _ = @frame()
+  }
+
+  @frame().text()
+}
+
+pub fn Player.challenge(self) -> Challenge {
+  (@app.round else panic("no challenge")).attempt.challenge
+}
+
+// Moves the cursor to the cell with the arrows, flips it, and waits for the result.
+pub fn Player.try_flip(edit self, cell: Cell) -> Text {
+  across = (cell.x - @app.cursor.x).floor_mod(challenge.width)
+  upward = (@app.cursor.y - cell.y).floor_mod(challenge.height)
+  _ = @press(right.repeat(across) + up.repeat(upward) + "f")
+  @wait(1s)
+}
