@@ -1,6 +1,6 @@
 // Plays the game by its keys. A Session runs the view with no terminal.
 import extra/term_ui as ui
-import extra/tui { Frame }
+import extra/tui { Frame, Style }
 import ./app { App }
 import ./challenge { Challenge }
 import ./experiment { Experiment }
@@ -29,6 +29,15 @@ pub fn Player.on(picture: [Str]) -> Player {
 
 pub fn Player.frame(edit self) -> Frame {
   @session.render((edit provider) => with ui.View = edit provider { show(edit @app) })
+}
+
+// Returns each character of a frame and its style, by row and then by column.
+pub fn characters(frame: Frame) -> List<List<(Char, Style)>> {
+  frame.runs().map(runs => {
+    var row = runs.flat_map(run => run.text.char_list().map(character => (character, run.style)))
+    row.grow_to(frame.columns, (' ', Style {}))
+    row
+  })
 }
 
 pub fn Player.grid(self) -> Grid { @app.experiment().old_grid() }

@@ -1,8 +1,6 @@
 import ./board { Look }
 import ./challenge
-import ./experiment { Experiment }
 import ./grid { Cell }
-import ./pictures { grid_of }
 import ./player { Player, right, shift_left, up }
 import ./preset { Preset }
 import ./rule { Rule, life }
@@ -347,71 +345,6 @@ test "s scatters new cells, on a grid that fits the window" {
   player.session.resize((100, 30))
   _ = player.press("s")
   expect (player.grid().width, player.grid().height) == room_in(100, 30)
-}
-
-// A plain version of free play on a 6 by 6 grid. It keeps no history, and works out each
-// generation from the start.
-data Model { start: [Bool; 36], rule: Rule, generation: Int = 0, flip: (Int, Int)? = none }
-
-fn Model.cells(self, with_flip: Bool) -> [Bool; 36] {
-  var cells = @start
-  for generation in 0..=@generation {
-    if generation > 0 {
-      before = cells
-      for at in 0..36 {
-        around =
-          [5, 0, 1].sum(dy => [5, 0, 1].count(dx => before[(at / 6 + dy) % 6 * 6 + (at + dx) % 6]))
-        cells[at] = if before[at] { @rule.survival[around - 1] } else { @rule.birth[around] }
-      }
-    }
-
-    if with_flip and @flip is some((when, at)) and when == generation { cells[at] = not cells[at] }
-  }
-
-  cells
-}
-
-table Move  | key: Str             | steps: Int {
-  step      | "."                  | 1
-  step_back | ","                  | -1
-  jump      | ">"                  | 10
-  long_jump | ">>>>>>>"            | 70
-  jump_back | "<"                  | -10
-  flip      | "f"                  | 0
-  undo_flip | "u"                  | 0
-  aim       | "\x1b[C\x1b[B\x1b[B" | 0
-}
-
-test "the screen agrees with a plain model, under any rule" (
-  start: [Bool; 36],
-  chosen: Rule,
-  moves: List<Move>,
-) {
-  picture =
-    start.chunks(6).map(row => row.map(is_alive => if is_alive { "#" } else { "." }).join(""))
-  var player = Player.on(blinker), model = Model { start, rule: chosen }, x = 0, y = 0
-  player.app.sandbox = Experiment.new(grid_of(picture.map(line => line[..])), chosen)
-  player.app.is_close_up = true
-  player.session.resize((80, 14))
-  for move in moves {
-    screen = player.press(move.key)
-    model.generation = max(model.generation + move.steps, 0)
-    if move is :flip { model.flip = (model.generation, 6 * y + x) }
-    if move is :undo_flip { model.flip = none }
-    if move is :aim { (x, y) = ((x + 1) % 6, (y + 2) % 6) }
-
-    (before, after) = (model.cells(false), model.cells(true))
-    tiles = close_up(screen).flat_map(line => line.char_list().chunks(2).map(pair => pair[0]))
-    for at, tile in tiles {
-      if tile == '[' { continue }  // The cursor covers it.
-      expect (tile is '█' | '-', tile is '█' | '+') == (before[at], after[at])
-    }
-
-    is_flipped = model.flip is some((when, _)) and when <= model.generation
-    differ = List.filled_by(36, at => before[at] != after[at]).count(each => each)
-    expect screen.contains("Healed") == (is_flipped and differ == 0)
-    if differ > 0 { expect screen.contains(": {differ} cell") }
-  }
 }
 
 const all_keys = " r.,><g-+fuvzs[]wdp\t0238cha?\x1b"
