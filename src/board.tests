@@ -1,0 +1,159 @@
+// These judge the colors on the screen by how they look, so they name none of the board's numbers.
+import colors
+import ./challenge
+import ./player { Player, characters }
+
+// A color in Oklab, where equal distances look about equally different. Black to white is 1.
+data Shade { lightness: F64, a: F64, b: F64 }
+
+// A difference that's plain at a glance. One that can just be seen is about 0.02.
+const plain = 0.15
+
+fn Shade.distance(self, other: Shade) -> F64 {
+  ((@lightness - other.lightness).powi(2) + (@a - other.a).powi(2) + (@b - other.b).powi(2)).sqrt()
+}
+
+fn Shade.hue(self) -> Text {
+  if (@a * @a + @b * @b).sqrt() < 0.04 { return "gray" }
+  degrees = @b.atan2(@a).to_degrees().to_int_clamped(-180, 180).floor_mod(360)
+  match degrees {
+    40..=75 => "orange"
+    95..=120 => "yellow"
+    130..=165 => "green"
+    225..=275 => "blue"
+    305..=345 => "purple"
+    else => "{degrees} degrees"
+  }
+}
+
+// Terminals agree on colors 16 to 255: a cube of 6 by 6 by 6, and then 24 grays.
+fn shade_of(color: Color) -> Shade {
+  :numbered(number) = color else panic("{color} depends on the terminal's theme")
+  levels: [u8] = [0, 95, 135, 175, 215, 255]
+  rgb = if number >= 232 {
+    gray = 8 + 10 * (number - 232)
+    colors.rgb(gray, gray, gray)
+  } else {
+    at = number - 16
+    colors.rgb(levels[at / 36], levels[at / 6 % 6], levels[at % 6])
+  }
+
+  (lightness, a, b) = rgb.to_oklab()
+  Shade { lightness, a, b }
+}
+
+// Returns the shades that take up much of a tile. A few dots of ink don't count.
+fn body(glyph: Str, style: Style) -> List<Shade> {
+  match glyph {
+    "██" => [shade_of(style.color)]
+    "▒▒" => [shade_of(style.color), shade_of(style.background)]
+    else => [shade_of(style.background)]
+  }
+}
+
+// Returns the style of each kind of tile on a challenge's board.
+fn Player.styles(edit self) -> Map<Text, Style> {
+  var styles = Map<Text, Style>()
+  for row in characters(@frame())[1..challenge.height + 1] {
+    for pair in row[..2 * challenge.width].chunks(2) {
+      style = pair[0].1
+      expect styles.get_or_insert("{pair[0].0}{pair[1].0}", style) == style
+    }
+  }
+
+  styles
+}
+
+// This hint overlaps the patch, so the board has all eight kinds of cell, and the cursor.
+fn aiming_styles() -> Map<Text, Style> {
+  var player = Player.new(seed: 24)
+  _ = player.press("ch")
+  styles = player.styles()
+  expect styles.size == 9
+  styles
+}
+
+fn aiming_body(glyph: Str) -> List<Shade> {
+  body(glyph, aiming_styles().get(glyph) else panic("{glyph} isn't on the board"))
+}
+
+test "a live cell is plainly lighter than an empty one, in the square, the patch, both or neither" {
+  (alive, empty) = each(("██", "  "), ("▒▒", ". "), ("##", "··"), ("@@", "::"))
+  dark = aiming_body(empty)[0]
+  expect aiming_body(alive).all(shade => shade.lightness >= dark.lightness + 2.0 * plain)
+}
+
+test "the square is green, the patch is purple, and the rest of the board is gray" {
+  (glyphs, hue) = each(
+    (["▒▒", ". "], "green"),
+    (["@@", "::"], "purple"),
+    (["##", "··"], "purple"),
+    (["██", "  "], "gray"),
+  )
+  for glyph in glyphs { expect aiming_body(glyph).all(shade => shade.hue() == hue) }
+}
+
+test "a mark's ink is green, and plain on its background" {
+  style = aiming_styles().get(each("▒▒", ". ", "@@", "::")) else panic("it isn't on the board")
+  expect shade_of(style.color).hue() == "green"
+  expect shade_of(style.color).distance(shade_of(style.background)) >= 0.1
+}
+
+test "every character of the close-up can be read, as can the cursor on any cell" {
+  var player = Player.new(seed: 24)
+  _ = player.press("ch")
+  var tiles =
+    Look.all.map(look => (look.glyph, look.style())) + Look.all.map(look => patch_tile(look))
+  for y in 0..challenge.height {
+    for x in 0..challenge.width {
+      player.app.cursor = Cell { x, y }
+      (glyph, style) = close_up_tile(player.app, player.app.cursor)
+      expect glyph == "[]"
+      tiles.push(("[]", style))
+    }
+  }
+
+  for (glyph, style) in tiles {
+    if glyph is "██" | "  " { continue }  // These have only one color.
+    expect shade_of(style.color).distance(shade_of(style.background)) >= plain
+  }
+}
+
+test "the histories are gray where they agree, orange for the new and blue for the old" {
+  expect [Look.alive, :only_new, :only_old, :in_reach, :dead].map(
+    look => shade_of(look.color).hue()
+  ) == ["gray", "orange", "blue", "gray", "gray"]
+  for look in Look.all {
+    expect body(look.glyph, look.style()) == [shade_of(look.color)]
+  }
+}
+
+test "no two of the overview's colors can be mixed up" {
+  shades = (Look.all.map(look => look.color) + [cursor_color, cursor_on_life_color]).map(shade_of)
+  for i, shade in shades {
+    // The shade of a flip's reach is meant to be faint.
+    for other in shades[..i] { expect shade.distance(other) >= 0.1 }
+  }
+}
+
+test "without color, each kind of cell has its own glyph" {
+  expect Look.all.map(look => look.glyph) == ["██", "++", "--", ". ", "  "]
+}
+
+test "the legend's samples look like the cells that they explain" {
+  var player = Player.new(seed: 24)
+  _ = player.press("ch")
+  on_board = player.styles()
+  var samples = List<Text>()
+  for row in characters(player.frame()) {
+    // A sample has a background, and no other text in the legend does.
+    for pair in row[56..].filter(((_, style)) => style.background is not :usual).chunks(2) {
+      if pair.size == 2 and on_board.get("{pair[0].0}{pair[1].0}") is some(style) {
+        expect pair[0].1 == style
+        samples.push("{pair[0].0}{pair[1].0}")
+      }
+    }
+  }
+
+  expect samples == ["··", "██", "▒▒", "@@", ". ", "::"]
+}
