@@ -1,11 +1,13 @@
-// Plays free play by its keys, and compares what's on the screen with the plain model.
+// Plays the game by its keys, and compares what's on the screen with the plain model.
 import extra/tui { Color, Frame, Style }
 import ./board { Look }
+import ./challenge { Puzzle }
 import ./chart
 import ./experiment { Experiment }
 import ./grid { Cell, Grid }
 import ./model { Model }
 import ./player { Player, characters }
+import ./preset { Preset }
 import ./rule { Rule }
 
 table Move    | keys: Str {
@@ -190,4 +192,103 @@ test "the screen agrees with the model, under any rule and on a grid of any shap
   player.app.sandbox = Experiment.new(grid, chosen)
   player.session.resize(window.size)
   _ = play(edit player, moves)
+}
+
+fn is_in_patch(puzzle: Puzzle, x: Int, y: Int) -> Bool {
+  x - puzzle.patch.x is 0..=2 and y - puzzle.patch.y is 0..=2
+}
+
+// Checks a challenge's board once it has left generation 0, where there's no mark and no cursor.
+fn expect_challenge_board(frame: Frame, model: Model, puzzle: Puzzle) {
+  for y, row in characters(frame)[1..17] {
+    for x, pair in row[..54].chunks(2) {
+      look = model.look(x, y)
+      wanted = match look {
+        :alive | :only_new if is_in_patch(puzzle, x, y) => "##"
+        :in_reach | :dead if is_in_patch(puzzle, x, y) => "··"
+        else => look.glyph
+      }
+
+      expect (x, y, "{pair[0].0}{pair[1].0}") == (x, y, wanted)
+
+      // The patch keeps its own colors, but a disagreement shows everywhere.
+      is_colored = [pair[0].1.color, pair[0].1.background].has(look.color)
+      expect is_colored == (look is :only_new | :only_old or not is_in_patch(puzzle, x, y))
+    }
+  }
+}
+
+fn has_patch_as_asked(model: Model, puzzle: Puzzle) -> Bool {
+  var alive = 0
+  for y, row in model.new_cells() {
+    for x, is_alive in row { alive += Int(is_alive and is_in_patch(puzzle, x, y)) }
+  }
+
+  (alive > 0) == (puzzle.goal is :alive)
+}
+
+test "a challenge is called solved at its deadline, for just those flips that solve it in the model" {
+  set_time_limit(120s)
+  (preset, level) = each((Preset.life, 1), (Preset.life, 2), (Preset.maze, 3), (Preset.anneal, 4))
+  var player = Player.new()
+  player.app.level = level
+  _ = player.press("p".repeat(Int(preset)) + "c")
+  (puzzle, solution) = (player.challenge().puzzle, player.challenge().solution)
+  asked = "{if level % 2 == 1 { "empty" } else { "alive" }} at generation {level + 1}"
+
+  // This tries the solution, and then the rest of its row.
+  var model = Model {
+    rule: preset.rule,
+    olds: [puzzle.start.value.rows],
+    x: solution.x,
+    y: solution.y,
+  }
+
+  var outcomes = Set<Bool>()
+  player.app.cursor = solution
+  for _ in 0..27 {
+    _ = player.press("f")
+    model.flip_cell()
+    for generation in 1..=level + 1 {
+      status = player.press(".").lines()[18].trim_end()
+      model.travel(1)
+      expect_challenge_board(player.frame(), model, puzzle)
+      expect_chart(player.frame(), model)
+      expect status
+        == if generation <= level {
+          "Aim with the arrows and flip with f, to leave the patch {asked}."
+        } else if has_patch_as_asked(model, puzzle) {
+          "Solved: the patch is {asked}. Press c for another."
+        } else {
+          "Missed: the patch isn't {asked}. Aim again with the arrows."
+        }
+    }
+
+    outcomes.add(has_patch_as_asked(model, puzzle))
+
+    // Aiming again goes back to the start, where the marks are.
+    screen = player.press("\x1b[C")
+    expect screen.contains("generation 0 ") and screen.contains("where to look")
+    model.travel(-model.generation)
+    model.aim(1, 0)
+  }
+
+  expect outcomes.size == 2
+}
+
+test "the briefing says what the challenge asks" {
+  var player = Player.new()
+  player.app.level = 2
+  screen = player.press("pc")
+  sidebar =
+    screen.lines()[1..8].map(line => line.trim_end().char_list()[56..].map(c => "{c}").join(""))
+  expect sidebar == [
+    "Challenge 2",
+    "Rule: B36/S23",
+    "Flip one cell so that",
+    "the ··patch·· is alive",
+    "at generation 3.",
+    "One live cell is enough.",
+    "{player.challenge().solution_count} flips work. Tries: 0",
+  ]
 }
