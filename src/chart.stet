@@ -58,6 +58,11 @@ pub fn draw_differences(edit frame: Frame, counts: [Size], color: Color) {
 // Fits the counts into `room` bars. A bar for several generations shows the largest of them, so
 // it's at zero only if they all are.
 fn bars(counts: [Size], room: Size) -> List<Size> {
+  // Every bar is a count that was seen, so none is at zero unless the grids have been identical.
+  claim every bar in result { counts.has(bar) }
+  claim result.size == min(counts.size, room)
+  claim if counts.size <= room { result == counts }
+
   // Once a change has healed, more and more zeros would only squeeze its story out of sight.
   shown = if counts.find(0) is some(healed) {
     counts.first_items(max(2 * healed, room))
