@@ -1,6 +1,7 @@
 // Draws the two histories on one grid, with their disagreements in color.
 import extra/tui { Color, Frame, Style }
 import ./app { App }
+import ./automaton { following }
 import ./grid { Cell, Side }
 import ./round { Round }
 
@@ -47,6 +48,20 @@ fn is_shaded(app: App, cell: Cell) -> Bool {
 }
 
 fn look(app: App, cell: Cell) -> Look {
+  // A cell's look tells just which of the histories that are showing it's alive in.
+  claim if app.lens is :both {
+    (result is :alive | :only_old) == app.experiment().old_grid().is_alive(cell)
+      and (result is :alive | :only_new) == app.experiment().new_grid().is_alive(cell)
+  } else {
+    shown = if app.lens is :old_only {
+      app.experiment().old_grid()
+    } else {
+      app.experiment().new_grid()
+    }
+
+    result == if shown.is_alive(cell) { Look.alive } else { Look.dead }
+  }
+
   experiment = app.experiment()
   (in_old, in_new) = (experiment.old_grid().is_alive(cell), experiment.new_grid().is_alive(cell))
   match app.lens {
@@ -71,6 +86,15 @@ fn shows_cursor(app: App, cell: Cell) -> Bool {
 
 // Returns the positions to show along one axis. If they don't all fit, the cursor is in the middle.
 fn visible(side: Side, room: Size, cursor: Size) -> List<Size> {
+  claim result.size == min(side, room)
+  claim if side <= room {
+    every i, at in result { at == i }
+  }
+
+  // A board that scrolls skips nothing, and keeps the cursor in view.
+  claim every i in 1..result.size { result[i] == following(result[i - 1], side) }
+  claim if 0 < room < side and cursor < side { result[room / 2] == cursor }
+
   first = if side <= room { 0 } else { cursor - room / 2 }
   List.filled_by(min(side, room), i => (first + i).floor_mod(side))
 }
@@ -85,6 +109,16 @@ pub fn draw(edit frame: Frame, app: App) {
 
 // Each character shows two cells, one above the other, which makes them about square.
 fn draw_overview(edit frame: Frame, app: App) {
+  // If the grid fits the board, each character has the colors of the two cells in its place.
+  claim before Frame.put(_, x, row, _, style) {
+    shown = app.experiment().old_grid()
+    if shown.width <= old frame.columns and shown.height <= 2 * old frame.rows {
+      style.color == overview_color(app, Cell { x, y: 2 * row })
+        and (2 * row + 1 == shown.height
+          or style.background == overview_color(app, Cell { x, y: 2 * row + 1 }))
+    }
+  }
+
   grid = app.experiment().old_grid()
   xs = visible(grid.width, frame.columns, app.cursor.x)
   ys = visible(grid.height, 2 * frame.rows, app.cursor.y)
@@ -103,6 +137,8 @@ fn draw_overview(edit frame: Frame, app: App) {
 }
 
 fn overview_color(app: App, cell: Cell) -> Color {
+  claim if cell != app.cursor { result == look(app, cell).color }
+
   if not shows_cursor(app, cell) { return look(app, cell).color }
   if app.experiment().old_grid().is_alive(cell) { cursor_on_life_color } else { cursor_color }
 }
