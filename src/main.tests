@@ -3,6 +3,7 @@ import sockets { FakeSignals }
 import system { FakeEnv, FakeLog, FakeStdin, FakeStdout }
 import unix { FakeTerminal }
 import extra/tui
+import ./player { Player }
 
 with Env = FakeEnv.new(),
   Log = FakeLog.new(),
@@ -38,12 +39,9 @@ test "it says so if there's no terminal" {
   expect main() == 1 and Log.lines.any(line => line.contains("can't use the terminal"))
 }
 
-test "marked and unmarked cells of each kind have their own characters, with color or without" {
-  run_as_written()
-  Env.arguments = ["--seed", "24"]
-  Env.vars["TERM"] = "xterm-256color"
-  if each(false, true) { Env.vars["NO_COLOR"] = "1" }
-  Stdin.after(1s, "ch")
+// Runs the game with these keys, and returns the last screen that it drew.
+fn screen_after(keys: Str) -> Text {
+  Stdin.after(1s, keys)
   Stdin.after(2s, "q")
   expect main() == 0
 
@@ -51,7 +49,32 @@ test "marked and unmarked cells of each kind have their own characters, with col
   (drawn, some(_)) = Stdout.out.cut_bytes("\x1b[?1049l") else panic("it wasn't put back")
   var screen = tui.Pane.new(80, 24, 0)
   _ = screen.push(drawn)
-  rows = screen.frame(0).text().lines()[1..].map(line => line.pad_end(80).char_list())
+  screen.frame(0).text()
+}
+
+test "it opens on the seed's cells, zoomed in only if there's no color" {
+  run_as_written()
+  Env.arguments = ["--seed", "24"]
+  (term, no_color) = each(("xterm-256color", false), ("xterm", false), ("xterm-256color", true))
+  Env.vars["TERM"] = term
+  if no_color { Env.vars["NO_COLOR"] = "1" }
+
+  var player = Player.new(seed: 24)
+  wanted = player.press(if no_color { "z." } else { "." })
+  expect screen_after(".").words().list() == wanted.words().list()
+}
+
+test "a seed that isn't a number is refused" {
+  Env.arguments = ["--seed", "many"]
+  expect main() == 2 and Terminal.mode is :normal
+}
+
+test "marked and unmarked cells of each kind have their own characters, with color or without" {
+  run_as_written()
+  Env.arguments = ["--seed", "24"]
+  Env.vars["TERM"] = "xterm-256color"
+  if each(false, true) { Env.vars["NO_COLOR"] = "1" }
+  rows = screen_after("ch").lines()[1..].map(line => line.pad_end(80).char_list())
   cells = [(5, 11), (5, 10), (6, 11), (6, 10), (7, 12), (8, 12), (7, 11), (8, 11)]
   expect cells.map(((x, y)) => "{rows[y][2 * x]}{rows[y][2 * x + 1]}")
     == ["▒▒", "██", ". ", "  ", "@@", "##", "::", "··"]

@@ -347,6 +347,30 @@ test "s scatters new cells, on a grid that fits the window" {
   expect (player.grid().width, player.grid().height) == room_in(100, 30)
 }
 
+test "a resize keeps the grid, and a new one is at least 16 by 16" {
+  var player = Player.new()
+  first = player.grid()
+  player.session.resize((30, 10))
+  _ = player.press("")
+  expect player.grid() == first
+  _ = player.press(each("s", "w"))
+  expect (player.grid().width, player.grid().height) == (16, 16)
+}
+
+test "a new grid fills the board exactly" {
+  (columns, rows, width, height) = each((80, 24, 54, 32), (43, 17, 17, 18), (120, 40, 94, 64))
+  var player = Player.new()
+  player.session.resize((columns, rows))
+  _ = player.press("")
+  expect player.press(each("s", "w")).count("▀") == width * height / 2
+  expect (player.grid().width, player.grid().height) == (width, height)
+}
+
+test "Tab goes from birth to survival and back" {
+  var player = Player.new()
+  expect player.press("\t\t1").contains("> birth    ·1·3·····")
+}
+
 const all_keys = " r.,><g-+fuvzs[]wdp\t0238cha?\x1b"
 
 test "no keys leave the cursor off the grid, as time passes and the window changes" (
