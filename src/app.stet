@@ -110,10 +110,7 @@ pub fn App.apply(edit self, action: Action) {
   claim if old @round is not none or @round is not none { @sandbox == old @sandbox }
 
   // Only setting up changes the old history, and only that, a flip or an undo changes the new one.
-  claim if action is not :set_up(_) {
-    @sandbox.original.start == (old @sandbox).original.start
-      and @sandbox.original.rule == (old @sandbox).original.rule
-  }
+  claim if action is not :set_up(_) { @sandbox.original.start == (old @sandbox).original.start }
 
   claim if not (action is :set_up(_) | :flip | :undo_flip) { is_same_setup(@sandbox, old @sandbox) }
 
@@ -123,6 +120,8 @@ pub fn App.apply(edit self, action: Action) {
       and change.cell == old @cursor
       and change.generation == if @round is none { (old @sandbox).generation() } else { 0 }
   }
+
+  claim if action is :undo_flip { @experiment().change is none }
 
   // Moving the cursor pauses. In a challenge it also goes back to generation 0.
   claim if action is :move(_, _) {
@@ -143,6 +142,11 @@ pub fn App.apply(edit self, action: Action) {
 
   // Only solving a challenge raises the level, so leaving or skipping one keeps it.
   claim if action is :new_challenge | :leave_challenge { @next_level() == (old self).next_level() }
+
+  // The rule is the one that was chosen, until a digit or a preset changes it.
+  claim if action is not :set_up(:toggle(_) | :next_preset) {
+    @sandbox.original.rule == (old @sandbox).original.rule
+  }
 
   // Changing a neighbor count runs the same start again from generation 0, with no flip.
   claim if action is :set_up(:toggle(count)) and @round is none {

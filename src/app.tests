@@ -85,6 +85,25 @@ test "drawing changes the cursor's cell in the old history, and drops the flip" 
   expect app.sandbox.change is none
 }
 
+test "new cells keep the rule that was chosen" {
+  setup: Setup = each(:scatter, :sparser, :denser, :wipe, :draw)
+  app = after([:set_up(:toggle(1)), :set_up(setup)])
+  expect app.sandbox.original.rule.notation() == "B13/S23"
+}
+
+test "the density changes by 5" {
+  expect [Setup.sparser, :denser].map(setup => after([:set_up(setup)]).density) == [25, 35]
+}
+
+test "a wipe and the list of keys both pause" {
+  expect after([:run_or_pause, each(Action.set_up(:wipe), :show_help)]).motion is :paused
+}
+
+test "an undo in a challenge takes back that flip, and not free play's" {
+  app = after([:flip, :new_challenge, :flip, :undo_flip])
+  expect app.experiment().change is none and app.sandbox.change is not none
+}
+
 test "a preset scatters at its own density" {
   app = after([Action.set_up(:next_preset); 4])
   expect app.sandbox.original.rule == Preset.maze.rule and app.density == 5
