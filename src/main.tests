@@ -55,12 +55,12 @@ fn screen_after(keys: Str) -> Text {
 test "it opens on the seed's cells, zoomed in only if there's no color" {
   run_as_written()
   Env.arguments = ["--seed", "24"]
-  (term, no_color) = each(("xterm-256color", false), ("xterm", false), ("xterm-256color", true))
+  (term, no_color) = (each("xterm-256color", "xterm", "dumb"), each(false, true))
   Env.vars["TERM"] = term
   if no_color { Env.vars["NO_COLOR"] = "1" }
 
   var player = Player.new(seed: 24)
-  wanted = player.press(if no_color { "z." } else { "." })
+  wanted = player.press(if no_color or term == "dumb" { "z." } else { "." })
   expect screen_after(".").words().list() == wanted.words().list()
 }
 

@@ -51,6 +51,8 @@ pub fn Model.new_cells(self) -> read Cells {
   if @age() >= 0 { @news[@age()] } else { @olds[@generation] }
 }
 
+pub fn Model.population(self) -> Int { @new_cells().sum(row => row.count(is_alive => is_alive)) }
+
 pub fn Model.travel(edit self, steps: Int) {
   @generation = max(@generation + steps, 0)
   while @olds.size <= @generation { @olds.push(next(@olds[@olds.size - 1], @rule)) }

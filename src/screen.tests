@@ -114,21 +114,36 @@ fn expect_chart(frame: Frame, model: Model) {
   expect frame.runs()[frame.rows - 5..frame.rows - 1] == wanted.runs()
 }
 
+fn color_of_verdict(status: Str) -> Color {
+  match status.cut(':').0 {
+    "Healed" | "Solved" => :green
+    "Still apart" => Look.only_new.color
+    "Taken over" => :red
+    "Missed" => :yellow
+    else => :usual
+  }
+}
+
 fn expect_words(frame: Frame, model: Model) {
   lines = frame.text().lines().map(line => line.trim_end())
-  alive = model.new_cells().sum(row => row.count(is_alive => is_alive))
+  alive = model.population()
   motion = if model.is_paused { "paused" } else { "running" }
   expect lines[0]
     == "One Cell Changed   generation {model.generation}   {alive} alive   {motion}, 10 a second"
   expect lines[frame.rows - 6] == model.status()
+  expect characters(frame)[frame.rows - 6][0].1.color == color_of_verdict(model.status())
+
+  // A short window cuts off the sidebar's last line.
+  state = if model.old_cells()[model.y][model.x] { "alive" } else { "empty" }
+  expect frame.rows < 24 or lines.any(line => line.ends_with("Cursor {model.x},{model.y}: {state}"))
 }
 
-// Makes the moves in both, and returns the verdicts' first words. A narrow window cuts words off.
+// Makes the moves in both, and returns the statuses that were seen. A narrow window cuts words off.
 fn play(edit player: Player, moves: [Move]) -> Set<Text> {
   (grid, cursor) = (player.grid(), player.app.cursor)
   chosen = player.app.sandbox.original.rule
   var model = Model { rule: chosen, olds: [grid.rows], x: cursor.x, y: cursor.y }
-  var verdicts = Set<Text>()
+  var statuses = Set<Text>()
   expect_board(player.frame(), model)
   for move in moves {
     _ = player.press(move.keys)
@@ -137,10 +152,10 @@ fn play(edit player: Player, moves: [Move]) -> Set<Text> {
     expect_board(frame, model)
     expect_chart(frame, model)
     if frame.columns >= 80 { expect_words(frame, model) }
-    verdicts.add(model.status().cut(':').0)
+    statuses.add(model.status())
   }
 
-  verdicts
+  statuses
 }
 
 test "the game that opens agrees with the model, until a change takes over" {
@@ -155,8 +170,20 @@ test "the game that opens agrees with the model, until a change takes over" {
     :change_lens,
     :change_lens,
   ]
-  verdicts = play(edit player, moves + [:change_lens, :zoom, :stride, :go_back, :step_back])
-  expect verdicts.has("Still apart") and verdicts.has("Taken over")
+  statuses = play(edit player, moves + [:change_lens, :zoom, :stride, :go_back, :step_back])
+  expect statuses.any(status => status.starts_with("Taken over"))
+}
+
+test "a change that's in 11 regions hasn't taken over yet" {
+  var player = Player.new(seed: 3)
+  statuses = play(edit player, [Move.jump, :flip] + List.filled(90, Move.step))
+  expect statuses.any(status => status.contains("in 11 of 16"))
+}
+
+test "a change that heals agrees with the model" {
+  var player = Player.on([".......", ".......", ".......", "...##..", "...##..", "......."])
+  statuses = play(edit player, [:jump, :flip, :step, :long_jump, :go_back, :step_back, :undo_flip])
+  expect statuses.has("Healed: the grids are identical since generation 11. Flipped at 10.")
 }
 
 test "a grid that the window has shrunk or grown around agrees with the model" {
@@ -250,10 +277,14 @@ test "a challenge is called solved at its deadline, for just those flips that so
     _ = player.press("f")
     model.flip_cell()
     for generation in 1..=level + 1 {
-      status = player.press(".").lines()[18].trim_end()
+      lines = player.press(".").lines()
+      (frame, status) = (player.frame(), lines[18].trim_end())
       model.travel(1)
-      expect_challenge_board(player.frame(), model, puzzle)
-      expect_chart(player.frame(), model)
+      expect_challenge_board(frame, model, puzzle)
+      expect_chart(frame, model)
+      expect lines[0].contains("generation {generation}   {model.population()} alive")
+      expect lines[17].trim_end().ends_with(" {model.olds.size - 1}")
+      expect characters(frame)[18][0].1.color == color_of_verdict(status)
       expect status
         == if generation <= level {
           "Aim with the arrows and flip with f, to leave the patch {asked}."

@@ -248,6 +248,16 @@ test "the legend explains each mark, and leaves room for the cursor's line" {
   expect screen.contains("▒▒ alive  @@ in patch") and screen.contains(".  empty  :: in patch")
 }
 
+test "the legend says which histories are showing, and what each glyph means" {
+  var player = Player.new()
+  screen = player.press("")
+  expect screen.contains("Showing both histories")
+  expect screen.contains("██ alive in both") and screen.contains(".  in the flip's reach")
+  expect screen.contains("++ only in the new") and screen.contains("-- only in the old")
+  expect player.press("v").contains("Showing the old history")
+  expect player.press("v").contains("Showing the new history")
+}
+
 test "a magnified board is marked in full" {
   var player = Player.new(seed: 24)
   player.session.resize((134, 40))
