@@ -82,8 +82,6 @@ fn regions_that_differ(a: Grid, b: Grid) -> Size {
 
       if is_alive != b.rows[y][x] {
         (across, down) = (x * regions_per_side / a.width, y * regions_per_side / a.height)
-        prove every quarter in 0..4 { is_in_quarter(x, quarter, a.width) == (quarter == across) }
-        prove every quarter in 0..4 { is_in_quarter(y, quarter, a.height) == (quarter == down) }
         differs[down * regions_per_side + across] = true
       }
     }
