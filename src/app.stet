@@ -132,6 +132,8 @@ pub fn App.apply(edit self, action: Action) {
   // A challenge is kept until it's left, or replaced by one under the rule of free play.
   claim if not (action is :new_challenge | :leave_challenge) {
     @round?.attempt.challenge == (old @round)?.attempt.challenge
+      and @round?.level == (old @round)?.level
+      and @level == old @level
   }
 
   claim if @round != old @round and action is :new_challenge {
@@ -194,6 +196,7 @@ pub fn App.tick(edit self) {
   claim is_same_setup(@sandbox, old @sandbox)
   claim if @round is not none { @sandbox == old @sandbox }
   claim @round?.attempt.challenge == (old @round)?.attempt.challenge
+  claim @round?.level == (old @round)?.level and @level == old @level
 
   match @motion {
     :paused => {}
