@@ -22,12 +22,14 @@ None.
 - Changing a neighbor count runs the same start again from generation 0. Taking a preset scatters new cells, at a density that suits it. Both drop the flip.
 - Cells are drawn only at generation 0, and drawing drops the flip.
 - Moving the cursor pauses. In a challenge it also goes back to generation 0.
+- A wipe pauses, and so does listing the keys.
 - A change has taken over while at least 12 of the grid's 16 regions, 4 by 4, hold a difference.
 - The chart runs from the flip to the present. A bar for several generations shows the largest count, and a healed change stops being squeezed once it's down to half the chart.
 - A challenge is on a grid of 27 by 16, with a patch of 3 by 3. Level n has its deadline at generation n + 1, up to 12. Odd levels ask for an empty patch and even ones for a live one, where the grid allows it.
 - A patch is alive if at least one of its cells is.
 - A challenge's flip is made at generation 0.
 - Any flip that works solves a challenge, and there's no limit on tries. Solving it raises the level, even after a hint, but not after the answer was shown.
-- The "where to look" square is every cell near enough to affect the patch by the deadline. A hint replaces it with a square of 5 by 5, and asking again gives the same one. Both wrap at the edges.
-- If no challenge is found for a rule, the game says so and changes nothing. Free play is kept as it was during a challenge.
-- Without color, the game starts zoomed in, where each kind of cell has its own glyph.
+- The "where to look" square is every cell near enough to affect the patch by the deadline. A hint replaces it with a square of 5 by 5, and asking again gives the same one. Both wrap at the edges. Asking for a hint drops the flip, and goes back to generation 0.
+- If no challenge is found for a rule, the game says so and changes nothing. Free play's histories are kept as they were during a challenge, but the two share the speed, the zoom and the choice of which history to show.
+- Leaving a challenge puts the cursor on free play's flip, or else in the middle.
+- Without color, the game starts zoomed in, where each kind of cell has its own glyph. In a challenge's patch, `##` is a cell that's alive in the new history, and only color tells whether it's alive in the old one too.

@@ -40,20 +40,40 @@ While you aim, a green square marks where to look, and a hint makes it 5 by 5. E
 ## What's proved
 These hold for every grid, rule and flip.
 
+**The histories**
 - Every cell follows the rule, and the grid wraps at all four edges.
 - After any steps and rewinds, a history's grid is exactly what the rule makes of its start. A flip doesn't alter the old history.
 - The new history begins with the chosen cell changed, and no other.
 - Differences never spread faster than one cell per generation, and there are none before the flip.
-- A change is judged healed exactly when the two grids are identical, and its healing is dated to the first generation in which they were. The count that's charted is zero in just those generations.
-- Every challenge has a flip that solves it, and isn't solved by doing nothing. That holds because both cases are run whenever a challenge is made, and one that fails is thrown away.
-- A challenge is judged solved exactly when its deadline has come and the player's flip left the patch as asked.
-- The square of where to look holds a flip that solves the challenge, with a hint or without.
-- While you aim with both histories showing, the characters chosen for a cell are a mark exactly when it's in that square, and they tell whether it's alive and whether it's in the patch. That leaves out the cursor's cell and the one that you flipped. Putting those characters on the screen is only tested.
+- The count that's kept for each generation is exactly the number of cells that differed.
+- A change is judged healed exactly when the two grids are identical, and its healing is dated to the first generation in which they were. It's judged to have taken over exactly while at least 12 of the 16 regions hold a difference, and otherwise the number of regions is right. Putting a verdict into words is only tested.
+
+**Challenges**
+- Every challenge has a flip that solves it, and isn't solved by doing nothing. That holds because both cases are run whenever a challenge is made, and one that fails is thrown away. That one is found at all is only tested.
+- A challenge is 27 by 16, has the rule of free play, and has the deadline for the level that it was made for.
+- A challenge is judged solved exactly when its deadline has come and the player's flip left the patch as asked. Putting that into words is only tested.
+- It earns one level when it's run to its deadline and solved before its answer has been shown, and in no other way. Leaving it or skipping it doesn't change the level.
+- The square of where to look is exactly the cells near enough to affect the patch in time, or after a hint a square of 5 by 5 that never moves. Either way it holds a flip that solves the challenge.
+
+**The player's actions.** These cover every action and every tick of the clock. Which action a key stands for is only tested.
+- The cursor stays on the grid. Moving it pauses, and in a challenge goes back to generation 0.
+- A flip is made at the cursor: in the present in free play, and at generation 0 in a challenge. An undo removes it.
+- In free play, only a digit or a preset changes the rule, only setting up changes the start, and only setting up, a flip or an undo changes the flip. A digit changes one neighbor count, and runs the same start again.
+- Free play's histories are kept as they were during a challenge.
+
+**The board and the chart.** These stop short of the screen. That every cell and bar is drawn, and how it looks, is only tested.
+- The look that's chosen for a cell tells which of the histories on show it's alive in. When the grid fits the window, each character that the overview draws has the colors of the two cells in its place, or the cursor's.
+- The rows and columns that are chosen for a board that scrolls skip none, and include the cursor's.
+- While you aim with both histories showing, the characters chosen for a cell are a mark exactly when it's in the square, and they tell whether it's alive and whether it's in the patch. That leaves out the cursor's cell and the one that you flipped.
+- The value of each of the chart's bars is one of the counts, so none is zero unless the grids have been identical. Which count it is when a bar covers several generations is only tested.
 
 ## What's only tested
-- That the keys do what they say, and that the board, the verdict's words and the chart show what was worked out. The board and the verdict are compared with a plain model under random rules.
-- The exact number of cells that differ, and when a change has taken over.
-- That a challenge is found for each well-known rule, how many flips solve it, and its level.
-- The size and shape of the square of where to look, and the legend. The marks' colors were only checked by eye.
+- The screen of free play: the board, the title, the verdict and the chart are compared with a plain model after each move. That's done on the grid that the game opens on, and on grids of up to 9 by 9 under random rules, in the overview and the close-up, scrolled and magnified.
+- A challenge's board and verdict are compared with the same model, for a row of flips in each of four challenges. The marks are read from the screen at levels 1 to 11, and in random challenges.
+- That the colors can be told apart and have the hues that are named above, on a terminal with 256 colors. With 16 colors or none, only the characters are tested.
+- What each key does beyond the above, such as how far it moves in time, the speeds, the presets and the size of a new grid.
+- That a challenge is found for each well-known rule, which goal it has, and how many flips solve it.
+- The shade of a flip's reach, the heights of the chart's bars, the timeline and the legend.
 
-Indexes and arithmetic that the compiler can't prove safe are checked as the program runs.
+## What's checked as it runs
+Indexes, arithmetic and the functions' requirements are checked as the program runs, wherever the compiler can't prove them safe. The proofs don't say that those checks never fail. The tests try random keys and window sizes to look for one that does.
