@@ -65,6 +65,20 @@ test "after a flip both histories run, and their disagreements are marked" {
   expect close_up(player.press("vu"))[1] == "    ██      "
 }
 
+test "the title counts the live cells of the history that's showing alone" {
+  var player = Player.on(blinker)
+  _ = player.press(up.repeat(5) + right + "f.")
+  expect player.press("v").contains("generation 1   3 alive")
+  expect player.press("v").contains("generation 1   4 alive")
+}
+
+test "the cursor's line is about the history that's showing alone" {
+  var player = Player.on(blinker)
+  _ = player.press(up.repeat(5) + right + "f ")
+  expect player.press("v").contains("Cursor 1,1: empty")
+  expect player.press("v").contains("Cursor 1,1: alive")
+}
+
 test "a close-up is magnified if there's room" {
   var player = Player.on(blinker)
   expect close_up(player.press("z"))[4..] == ["    ████████", "    ████████"]
