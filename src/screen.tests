@@ -221,6 +221,30 @@ test "the screen agrees with the model, under any rule and on a grid of any shap
   _ = play(edit player, moves)
 }
 
+// Returns the title's count of live cells, and the rows of the board and the sidebar.
+fn portrait(frame: Frame) -> (Text, List<List<(Char, Style)>>) {
+  (copy frame.text().split_text("   ")[2], copy characters(frame)[1..17])
+}
+
+// This doesn't use the model, which could share a wrong choice of history with the game.
+test "a history that's showing alone looks just like a game that began with its cells" (
+  seed: u8,
+  is_new: Bool,
+  is_close_up: Bool,
+  age: SmallSide,
+) {
+  view_keys = (if is_new { "vv" } else { "v" }) + if is_close_up { "z" } else { "" }
+  var player = Player.new(seed: seed)
+  _ = player.press("f" + ".".repeat(age) + "," + view_keys)
+  experiment = player.app.experiment()
+  grid = if is_new { experiment.new_grid() } else { experiment.old_grid() }
+
+  var alone = Player.new()
+  alone.app.sandbox = Experiment.new(grid, experiment.original.rule)
+  _ = alone.press(view_keys)
+  expect portrait(player.frame()) == portrait(alone.frame())
+}
+
 fn is_in_patch(puzzle: Puzzle, x: Int, y: Int) -> Bool {
   x - puzzle.patch.x is 0..=2 and y - puzzle.patch.y is 0..=2
 }
