@@ -21,6 +21,7 @@ None.
 - A history can be rewound to its start however long it has run.
 - Changing a neighbor count runs the same start again from generation 0. Taking a preset scatters new cells, at a density that suits it. Both drop the flip.
 - Cells are drawn only at generation 0, and drawing drops the flip.
+- The title's count of live cells, and the cursor's line and color, are about the history that's showing. With both showing, the count is the new history's, and the cursor is about the old one, which is the one that a flip changes.
 - Moving the cursor pauses. In a challenge it also goes back to generation 0.
 - A wipe pauses, and so does listing the keys.
 - A change has taken over while at least 12 of the grid's 16 regions, 4 by 4, hold a difference.

@@ -90,6 +90,18 @@ pub fn App.aiming_round(self) -> read Round? {
   if @round is some(round) and round.attempt.experiment.generation() == 0 { round } else { none }
 }
 
+// With both histories showing, this counts the new one.
+pub fn App.population(self) -> Size {
+  experiment = @experiment()
+  (if @lens is :old_only { experiment.old_grid() } else { experiment.new_grid() }).population()
+}
+
+// With both histories showing, this is about the old one, which is the one that a flip changes.
+pub fn App.is_cursor_on_life(self) -> Bool {
+  experiment = @experiment()
+  (if @lens is :new_only { experiment.new_grid() } else { experiment.old_grid() }).is_alive(@cursor)
+}
+
 spec fn has_cursor_on_grid(app: App) -> Bool {
   if app.round is some(round) {
     round.attempt.challenge.puzzle.start.value.has(app.cursor)

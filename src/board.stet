@@ -140,7 +140,7 @@ fn overview_color(app: App, cell: Cell) -> Color {
   claim if cell != app.cursor { result == look(app, cell).color }
 
   if not shows_cursor(app, cell) { return look(app, cell).color }
-  if app.experiment().old_grid().is_alive(cell) { cursor_on_life_color } else { cursor_color }
+  if app.is_cursor_on_life() { cursor_on_life_color } else { cursor_color }
 }
 
 // Each cell is two characters wide, or a multiple of that if the whole grid would still fit.

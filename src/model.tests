@@ -51,7 +51,10 @@ pub fn Model.new_cells(self) -> read Cells {
   if @age() >= 0 { @news[@age()] } else { @olds[@generation] }
 }
 
-pub fn Model.population(self) -> Int { @new_cells().sum(row => row.count(is_alive => is_alive)) }
+pub fn Model.population(self) -> Int {
+  cells = if @lens is :old_only { @old_cells() } else { @new_cells() }
+  cells.sum(row => row.count(is_alive => is_alive))
+}
 
 pub fn Model.travel(edit self, steps: Int) {
   @generation = max(@generation + steps, 0)
@@ -94,6 +97,8 @@ pub fn Model.look(self, x: Int, y: Int) -> Look {
     and [-1, 0, 1].any(laps => (y + laps * @height() - flip.y).abs() <= @age())
   if is_in_reach { :in_reach } else { :dead }
 }
+
+pub fn Model.is_cursor_on_life(self) -> Bool { @look(@x, @y) is :alive | :only_old }
 
 // Returns where the histories disagree, this long after the flip.
 fn Model.differences(self, flip: Flip, age: Int) -> List<(Int, Int)> {

@@ -59,7 +59,7 @@ fn has_cursor(model: Model, x: Int, y: Int) -> Bool {
 // The cursor is green on a live cell, and yellow on an empty one.
 fn color_of(model: Model, x: Int, y: Int) -> Color {
   if not has_cursor(model, x, y) { return model.look(x, y).color }
-  if model.old_cells()[y][x] { :numbered(46) } else { :numbered(226) }
+  if model.is_cursor_on_life() { :numbered(46) } else { :numbered(226) }
 }
 
 // These two return the character at a place on a board of this size, and the colors that it shows.
@@ -134,7 +134,7 @@ fn expect_words(frame: Frame, model: Model) {
   expect characters(frame)[frame.rows - 6][0].1.color == color_of_verdict(model.status())
 
   // A short window cuts off the sidebar's last line.
-  state = if model.old_cells()[model.y][model.x] { "alive" } else { "empty" }
+  state = if model.is_cursor_on_life() { "alive" } else { "empty" }
   expect frame.rows < 24 or lines.any(line => line.ends_with("Cursor {model.x},{model.y}: {state}"))
 }
 

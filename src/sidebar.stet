@@ -106,6 +106,6 @@ fn mark_sample(mark: Mark) -> Run { Run { text: mark.glyph, style: mark.style() 
 fn caption(text: Str) -> Run { Run { text: " {text}", style: muted } }
 
 fn cursor(app: App) {
-  state = if app.experiment().old_grid().is_alive(app.cursor) { "alive" } else { "empty" }
+  state = if app.is_cursor_on_life() { "alive" } else { "empty" }
   ui.label("Cursor {app.cursor.x},{app.cursor.y}: {state}")
 }

@@ -68,7 +68,7 @@ fn title(app: App) {
     [
       Run { text: "One Cell Changed", style: Style { bold: true } },
       Run { text: "   generation {app.experiment().generation()}" },
-      Run { text: "   {app.experiment().new_grid().population()} alive" },
+      Run { text: "   {app.population()} alive" },
       Run { text: "   {describe(app.motion)}, {app.speed()} a second", style: Style { dim: true } },
     ],
     wraps: false,
