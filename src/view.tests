@@ -345,6 +345,13 @@ test "a challenge can't be edited, and leaves free play as it was" {
   expect player.press("\x1b").contains("generation 20 ") and player.app.sandbox == before
 }
 
+test "z in a challenge doesn't zoom free play out of sight" {
+  var player = Player.new()
+  before = player.press(each("", "z"))
+  _ = player.press("cz")
+  expect player.press("\x1b") == before
+}
+
 test "it says so if a rule has no challenge" {
   var player = Player.new()
   expect player.press("3\t23c").contains("No challenge was found") and player.app.round is none
