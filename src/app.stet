@@ -121,6 +121,11 @@ pub fn App.apply(edit self, action: Action) {
   // Free play is kept as it was during a challenge, and on the way in and out.
   claim if old @round is not none or @round is not none { @sandbox == old @sandbox }
 
+  // So is every setting that a challenge doesn't show.
+  claim if old @round is not none or @round is not none {
+    @is_close_up == old @is_close_up and @density == old @density and @part == old @part
+  }
+
   // Only setting up changes the old history, and only that, a flip or an undo changes the new one.
   claim if action is not :set_up(_) { @sandbox.original.start == (old @sandbox).original.start }
 
