@@ -31,6 +31,6 @@ None.
 - A challenge's flip is made at generation 0.
 - Any flip that works solves a challenge, and there's no limit on tries. Solving it raises the level, even after a hint, but not after the answer was shown.
 - The "where to look" square is every cell near enough to affect the patch by the deadline. A hint replaces it with a square of 5 by 5, and asking again gives the same one. Both wrap at the edges. Asking for a hint drops the flip, and goes back to generation 0.
-- If no challenge is found for a rule, the game says so and changes nothing. Free play's histories are kept as they were during a challenge, but the two share the speed, the zoom and the choice of which history to show.
+- If no challenge is found for a rule, the game says so and changes nothing. A challenge is always shown close up. Free play's histories and zoom are kept as they were during it, but the two share the speed and the choice of which history to show.
 - Leaving a challenge puts the cursor on free play's flip, or else in the middle.
 - Without color, the game starts zoomed in, where each kind of cell has its own glyph. In a challenge's patch, `##` is a cell that's alive in the new history, and only color tells whether it's alive in the old one too.

@@ -190,6 +190,7 @@ pub fn App.apply(edit self, action: Action) {
     :flip => @flip()
     :undo_flip => if edit @round is some(round) { round.undo_flip() } else { @sandbox.undo_flip() }
     :change_lens => @lens = Lens.all[(Int(@lens) + 1) % Lens.all.size]
+    :zoom if @round is not none => @notice = "A challenge is always shown close up."
     :zoom => @is_close_up = not @is_close_up
     :set_up(_) if @round is not none =>
       @notice = "A challenge's cells and rule are fixed. Esc goes back to free play."

@@ -348,7 +348,7 @@ test "a challenge can't be edited, and leaves free play as it was" {
 test "z in a challenge doesn't zoom free play out of sight" {
   var player = Player.new()
   before = player.press(each("", "z"))
-  _ = player.press("cz")
+  expect player.press("cz").contains("always shown close up")
   expect player.press("\x1b") == before
 }
 
