@@ -245,6 +245,27 @@ test "a hint is marked on the patch too" {
   expect player.try_flip(Cell { x: 13, y: 15 }).contains("Solved")
 }
 
+// With this seed, the patch has a live cell at 8,12 and an empty one at 8,11.
+test "a cell that's flipped to life in the patch isn't drawn like one that was alive already" {
+  var player = Player.new(seed: 24)
+  _ = player.press("ch")
+  _ = player.try_flip(Cell { x: 8, y: 11 })
+  tiles = tiles_on(player.press(out_of_the_way))
+  expect tiles.get(Cell { x: 8, y: 11 }) != tiles.get(Cell { x: 8, y: 12 })
+}
+
+test "a cell that's flipped to death in the patch isn't drawn like one outside it" {
+  var player = Player.new(seed: 24)
+  _ = player.press("c")
+  drawn = [Cell { x: 8, y: 12 }, Cell { x: 5, y: 10 }].map(cell => {
+    expect player.press(up).contains("generation 0 ") and player.grid().is_alive(cell)
+    _ = player.try_flip(cell)
+    tiles_on(player.press(out_of_the_way)).get(cell) else panic("it isn't on the board")
+  })
+
+  expect drawn[0] != drawn[1]
+}
+
 test "a hint stays as it is, and is only marked at generation 0" {
   var player = Player.new(seed: 24)
   screen = player.press("ch")
