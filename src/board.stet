@@ -220,6 +220,20 @@ pub proof fn tiles_hide_nothing(app: App, round: Round, a: Cell, b: Cell) {
   }
 }
 
+// At any generation, a cell's characters alone tell which histories it's alive in, and whether it's
+// in the patch. Only the cursor may cover them.
+pub proof fn tiles_show_every_difference(app: App, round: Round, a: Cell, b: Cell) {
+  require app.round == round, app.lens is :both
+  require round.attempt.challenge.puzzle.start.value.has(a), not shows_cursor(app, a)
+  require round.attempt.challenge.puzzle.start.value.has(b), not shows_cursor(app, b)
+  claim if close_up_tile(app, a).0 == close_up_tile(app, b).0 {
+    (experiment, puzzle) = (app.experiment(), round.attempt.challenge.puzzle)
+    experiment.old_grid().is_alive(a) == experiment.old_grid().is_alive(b)
+      and experiment.new_grid().is_alive(a) == experiment.new_grid().is_alive(b)
+      and puzzle.marks(a) == puzzle.marks(b)
+  }
+}
+
 // Every cell of the square has the mark for its kind, and no other cell has a mark.
 pub proof fn marks_show_the_square(app: App, round: Round, cell: Cell, mark: Mark) {
   require app.round == round, is_in_plain_view(app, cell)
