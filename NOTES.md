@@ -12,7 +12,7 @@ None.
 6. Every challenge is made from a flip that has been run and is known to solve it, and doing nothing never solves one.
 7. I'm told that I solved a challenge exactly when my flip leaves the patch as asked, at the generation asked.
 8. While I aim at generation 0 with both histories showing, the screen marks the whole "where to look" square and nothing else, and a cell in that square solves the challenge. Only the cursor and the cell that I last flipped may cover a mark.
-9. A mark never hides whether a cell is alive, or whether it's in the patch, even without color.
+9. A mark never hides whether a cell is alive, or whether it's in the patch, even without color. Nor does the patch hide which histories a cell is alive in.
 
 ## Other rules
 - A scatter or a wipe makes a grid that fits the window, and is at least 16 by 16. A resize keeps the grid, and a board that's too small for it scrolls with the cursor.
@@ -33,4 +33,4 @@ None.
 - The "where to look" square is every cell near enough to affect the patch by the deadline. A hint replaces it with a square of 5 by 5, and asking again gives the same one. Both wrap at the edges. Asking for a hint drops the flip, and goes back to generation 0.
 - If no challenge is found for a rule, the game says so and changes nothing. A challenge is always shown close up. Free play's histories and zoom are kept as they were during it, but the two share the speed and the choice of which history to show.
 - Leaving a challenge puts the cursor on free play's flip, or else in the middle.
-- Without color, the game starts zoomed in, where each kind of cell has its own glyph. In a challenge's patch, `##` is a cell that's alive in the new history, and only color tells whether it's alive in the old one too.
+- Without color, the game starts zoomed in, where each kind of cell has its own glyph.

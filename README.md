@@ -20,6 +20,8 @@ While you aim, a green square marks where to look, and a hint makes it 5 by 5. E
 | In the square | `▒▒` | `.` | `@@` | `::` |
 | Outside it | `██` | blank | `##` | `··` |
 
+A cell that's alive only in the new history is `++`, or `#+` in the patch. One that's alive only in the old is `--`, or `·-` in the patch.
+
 | Keys | What they do |
 |-|-|
 | Space, `r` | Run or pause, and rewind |
@@ -65,6 +67,7 @@ These hold for every grid, rule and flip.
 - The look that's chosen for a cell tells which of the histories on show it's alive in. When the grid fits the window, each character that the overview draws has the colors of the two cells in its place, or the cursor's.
 - The rows and columns that are chosen for a board that scrolls skip none, and include the cursor's.
 - While you aim with both histories showing, the characters chosen for a cell are a mark exactly when it's in the square, and they tell whether it's alive and whether it's in the patch. That leaves out the cursor's cell and the one that you flipped.
+- At any generation of a challenge with both histories showing, the characters chosen for a cell tell which histories it's alive in, and whether it's in the patch. That leaves out a cell that the cursor covers.
 - The value of each of the chart's bars is one of the counts, so none is zero unless the grids have been identical. Which count it is when a bar covers several generations is only tested.
 
 ## What's only tested

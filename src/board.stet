@@ -188,11 +188,12 @@ table mark_for(seen: Look, is_in_patch: Bool) -> Mark? {
   :only_new or :only_old | _     => none
 }
 
-fn patch_tile(seen: Look) -> (Str, Style) {
+// A disagreement in the patch has one character of the patch's, and one of its own.
+pub fn patch_tile(seen: Look) -> (Str, Style) {
   match seen {
     :alive => ("##", Style { color: patch_style.background, background: patch_style.color })
-    :only_new => ("##", Style { color: patch_style.background, background: seen.color })
-    :only_old => (seen.glyph, Style { ..patch_style, color: seen.color, bold: true })
+    :only_new => ("#+", Style { color: patch_style.background, background: seen.color })
+    :only_old => ("·-", Style { ..patch_style, color: seen.color, bold: true })
     :in_reach | :dead => ("··", patch_style)
   }
 }

@@ -155,5 +155,5 @@ test "the legend's samples look like the cells that they explain" {
     }
   }
 
-  expect samples == ["··", "██", "▒▒", "@@", ". ", "::"]
+  expect samples == ["··", "██", "##", "▒▒", "@@", ". ", "::"]
 }

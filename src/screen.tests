@@ -255,7 +255,9 @@ fn expect_challenge_board(frame: Frame, model: Model, puzzle: Puzzle) {
     for x, pair in row[..54].chunks(2) {
       look = model.look(x, y)
       wanted = match look {
-        :alive | :only_new if is_in_patch(puzzle, x, y) => "##"
+        :alive if is_in_patch(puzzle, x, y) => "##"
+        :only_new if is_in_patch(puzzle, x, y) => "#+"
+        :only_old if is_in_patch(puzzle, x, y) => "·-"
         :in_reach | :dead if is_in_patch(puzzle, x, y) => "··"
         else => look.glyph
       }

@@ -80,15 +80,30 @@ fn legend(app: App) {
   ui.label("Showing {describe(app.lens)}")
   if app.lens is not :both { return }
   if app.aiming_round() is not none { return aiming_legend() }
-  for look in [Look.alive, :only_new, :only_old, :in_reach] {
-    ui.styled_text([look_sample(look), caption(look.meaning)], wraps: false)
-  }
+  for look in [Look.alive, :only_new, :only_old] { look_row(look) }
+  if app.round is not none { patch_row() }
+  look_row(:in_reach)
+}
+
+fn look_row(look: Look) {
+  ui.styled_text([look_sample(look), caption(look.meaning)], wraps: false)
+}
+
+// This goes below the same three kinds of cell as they look outside the patch.
+fn patch_row() {
+  samples = [Look.alive, :only_new, :only_old].flat_map(look => {
+    (text, style) = board.patch_tile(look)
+    [Run { text, style }, caption("")]
+  })
+
+  ui.styled_text(samples + [Run { text: "in the patch", style: muted }], wraps: false)
 }
 
 // This has no more rows than the usual legend, so the cursor's line fits below it.
 fn aiming_legend() {
   flipped = [look_sample(:only_new), caption(""), look_sample(:only_old), caption("flipped")]
   ui.styled_text([look_sample(:alive), caption("alive  ")] + flipped, wraps: false)
+  patch_row()
   ui.label("Marks of where to look:")
   marks_row(:alive, :alive_in_patch)
   marks_row(:empty, :empty_in_patch)

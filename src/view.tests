@@ -160,7 +160,7 @@ test "a challenge is missed, solved, and followed by a harder one" {
   expect player.try_flip(far_away).contains("Missed")
   screen = player.try_flip(player.challenge().solution)
   expect screen.contains("Solved") and screen.contains("Tries: 2") and screen.contains("paused")
-  expect not screen.contains("##")
+  expect tiles_on(screen).all((_, tile) => not tile.contains("#"))
   expect player.press("c").contains("Challenge 2")
 }
 
@@ -281,6 +281,12 @@ test "the legend explains each mark, and leaves room for the cursor's line" {
   screen = player.press("c")
   expect screen.contains("Marks of where to look:") and screen.contains("Cursor ")
   expect screen.contains("▒▒ alive  @@ in patch") and screen.contains(".  empty  :: in patch")
+}
+
+test "the legend explains the patch's cells, at the start of a challenge and after it" {
+  var player = Player.new()
+  screen = player.press(each("c", "c."))
+  expect screen.contains("## #+ ·- in the patch") and screen.contains("Cursor ")
 }
 
 test "the legend says which histories are showing, and what each glyph means" {
