@@ -379,6 +379,11 @@ test "z in a challenge doesn't zoom free play out of sight" {
   expect player.press("\x1b") == before
 }
 
+test "a challenge shows all of a long rule" {
+  var player = Player.new(seed: 3)
+  expect player.press("1245678\t014567c").contains("B12345678/S01234567")
+}
+
 test "it says so if a rule has no challenge" {
   var player = Player.new()
   expect player.press("3\t23c").contains("No challenge was found") and player.app.round is none
