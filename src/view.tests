@@ -1,9 +1,10 @@
 import ./board { Look }
 import ./challenge
+import ./experiment { Experiment }
 import ./grid { Cell }
 import ./player { Player, right, shift_left, up }
 import ./preset { Preset }
-import ./rule { Rule, life }
+import ./rule { Neighbors, Rule, life }
 
 test "Space runs and pauses, at the chosen speed" {
   var player = Player.new()
@@ -382,6 +383,21 @@ test "z in a challenge doesn't zoom free play out of sight" {
 test "a challenge shows all of a long rule" {
   var player = Player.new(seed: 3)
   expect player.press("1245678\t014567c").contains("B12345678/S01234567")
+}
+
+// A rule that has all 18 counts fills the grid whatever is flipped, so it has no challenge.
+test "no words are cut off in a window of 80 by 24, however long the rule is" {
+  set_time_limit(120s)
+  counts: List<Neighbors> = [3, 2, 1, 4, 5, 6, 7, 0, 8]
+  size = each(1..=17)
+  chosen = Rule.of(counts.first_items(size.ceil_div(2)), counts.first_items(size / 2))
+  var player = Player.new()
+  player.app.sandbox = Experiment.new(player.grid(), chosen)
+  for keys in ["", ">f>", "v", "d", "c", "z", "s", "h", ">", "f>", "a>", "?"] {
+    expect not player.press(keys).contains("…")
+  }
+
+  expect player.press(" ").contains(chosen.notation())
 }
 
 test "it says so if a rule has no challenge" {
