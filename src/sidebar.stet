@@ -54,7 +54,7 @@ fn briefing(round: Round) {
   challenge = round.attempt.challenge
   puzzle = challenge.puzzle
   ui.label("Challenge {round.level}", style: Style { bold: true })
-  ui.label("Rule: {puzzle.rule.notation()}", style: muted)
+  rule_line(puzzle.rule.notation())
   ui.label("Flip one cell so that")
   ui.styled_text(
     [
@@ -74,6 +74,12 @@ fn briefing(round: Round) {
     "{challenge.solution_count.with_noun("flip works", "flips work")}. Tries: {round.tries}",
     style: muted,
   )
+}
+
+// The longest rules only fit without their label.
+fn rule_line(notation: Str) {
+  labeled = "Rule: {notation}"
+  ui.label(if labeled.size <= width { labeled } else { notation }, style: muted)
 }
 
 fn legend(app: App) {
