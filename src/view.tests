@@ -414,6 +414,12 @@ test "? lists the keys, and the key that closes the list does nothing else" {
   expect player.session.has_quit()
 }
 
+test "Shift and an arrow close the list of keys" {
+  var player = Player.new()
+  before = player.press("")
+  expect player.press("?" + shift_left) == before
+}
+
 test "s scatters new cells, on a grid that fits the window" {
   var player = Player.new()
   first = player.grid()
