@@ -21,9 +21,9 @@ test "q quits, and the terminal is put back" {
   expect Stdout.out.contains("One Cell Changed")
 }
 
-test "Ctrl-C isn't a success" {
+test "Ctrl-C isn't a success, and works while the keys are listed too" {
   run_as_written()
-  Stdin.after(1s, "\x03")
+  Stdin.after(1s, each("\x03", "?\x03"))
   expect main() == 130
 }
 

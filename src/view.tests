@@ -420,6 +420,15 @@ test "Shift and an arrow close the list of keys" {
   expect player.press("?" + shift_left) == before
 }
 
+test "a key closes the list of keys whatever is held down with it, and does nothing else" {
+  // A terminal numbers the ways of holding Shift, Alt, Ctrl and Super from 1 to 16.
+  held = each(1..=16)
+  key = each("\x1b[1;{held}A", "\x1b[1;{held}H", "\x1b[3;{held}~")
+  var player = Player.new()
+  before = player.press("")
+  expect player.press("?" + key) == before
+}
+
 test "s scatters new cells, on a grid that fits the window" {
   var player = Player.new()
   first = player.grid()
