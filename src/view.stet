@@ -35,8 +35,11 @@ pub fn show(edit app: App) {
     if event is :key(:char('q'), :plain) {
       ui.quit()
     } else if app.shows_help {
-      if event is not :key(_, :plain) { return false }
+      :key(_, held) = event else return false
       app.shows_help = false
+
+      // Ctrl-C and Ctrl-Z still have to reach the event loop.
+      if held.has_ctrl { return false }
     } else {
       app.apply(keys.action_for(event) else return false)
     }
