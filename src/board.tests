@@ -1,5 +1,6 @@
 // These judge the colors on the screen by how they look, so they name none of the board's numbers.
 import colors
+import extra/tui
 import ./challenge
 import ./player { Player, characters }
 
@@ -134,6 +135,15 @@ test "no two of the overview's colors can be mixed up" {
     // The shade of a flip's reach is meant to be faint.
     for other in shades[..i] { expect shade.distance(other) >= 0.1 }
   }
+}
+
+// Returns what a terminal with 16 colors is sent for a color.
+fn in_16_colors(color: Color) -> Text {
+  tui.format_runs([tui.Run { text: "▀", style: Style { color } }], :ansi16)
+}
+
+test "with 16 colors, the cursor doesn't look like a cell that's only in the new history" {
+  expect in_16_colors(cursor_color) != in_16_colors(Look.only_new.color)
 }
 
 test "without color, each kind of cell has its own glyph" {
