@@ -146,6 +146,20 @@ test "with 16 colors, the cursor doesn't look like a cell that's only in the new
   expect in_16_colors(cursor_color) != in_16_colors(Look.only_new.color)
 }
 
+// The shade of a flip's reach is too faint for 16 colors, where it's drawn as empty.
+test "with 16 colors, no two of the overview's other colors are the same" {
+  looks = Look.all.filter(look => look is not :in_reach)
+  sent = (looks.map(look => look.color) + [cursor_color, cursor_on_life_color]).map(in_16_colors)
+  expect Set.of(sent).size == sent.size
+}
+
+test "with 16 colors, a challenge's live and empty cells differ in and out of the square and patch" {
+  glyphs: List<Text> = ["██", "  ", "▒▒", ". ", "##", "··"]
+  styles = aiming_styles()
+  sent = glyphs.map(glyph => in_16_colors(styles[glyph].background))
+  expect Set.of(sent).size == sent.size
+}
+
 test "without color, each kind of cell has its own glyph" {
   expect Look.all.map(look => look.glyph) == ["██", "++", "--", ". ", "  "]
 }
