@@ -9,7 +9,7 @@ A cellular automaton toy for the terminal. Run a grid for a while, rewind, flip 
 It's best in a window of at least 80 by 24, with 256 colors. Nothing is saved.
 
 ## Playing
-Press Space to run, `r` to rewind, the arrows to aim and `f` to flip. Orange cells are alive only in the new history, blue ones only in the old, and gray ones in both. The shaded square is as far as a difference could have traveled.
+Press Space to run, `r` to rewind, the arrows to aim and `f` to flip. Orange cells are alive only in the new history, blue ones only in the old, and gray ones in both. The shaded square is as far as a difference could have traveled. The cursor is green on a live cell and pink on an empty one, or `[]` when zoomed in.
 
 Press `c` for a challenge under the current rule: find one flip, at generation 0, that leaves the purple patch alive or empty at a given generation. Each one that you solve makes the next look further ahead, up to 12 generations.
 
@@ -73,7 +73,7 @@ These hold for every grid, rule and flip.
 ## What's only tested
 - The screen of free play: the board, the title, the verdict and the chart are compared with a plain model after each move. That's done on the grid that the game opens on, and on grids of up to 9 by 9 under random rules, in the overview and the close-up, scrolled and magnified.
 - A challenge's board and verdict are compared with the same model, for a row of flips in each of four challenges. The marks are read from the screen at levels 1 to 11, and in random challenges.
-- That the colors can be told apart and have the hues that are named above, on a terminal with 256 colors. With 16 colors or none, only the characters are tested.
+- That the colors can be told apart and have the hues that are named above, on a terminal with 256 colors. With 16, only that they stay different is tested, and the shade of a flip's reach shows only when zoomed in. With none, the characters are tested.
 - What each key does beyond the above, such as how far it moves in time, the speeds, the presets and the size of a new grid.
 - That a challenge is found for each well-known rule, which goal it has, and how many flips solve it.
 - The shade of a flip's reach, the heights of the chart's bars, the timeline and the legend.

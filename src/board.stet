@@ -17,6 +17,10 @@ pub table Look | color: Color   | glyph: Str | meaning: Str {
 const black: Color = :numbered(16)
 pub const patch_style = Style { color: :numbered(219), background: :numbered(90) }
 const cursor_color: Color = :numbered(226)
+
+// The overview has only color to show the cursor by. Yellow won't do there, because a terminal with
+// 16 colors draws orange as yellow.
+const cursor_on_empty_color: Color = :numbered(213)
 const cursor_on_life_color: Color = :numbered(46)
 
 pub fn Look.style(self) -> Style {
@@ -140,7 +144,7 @@ fn overview_color(app: App, cell: Cell) -> Color {
   claim if cell != app.cursor { result == look(app, cell).color }
 
   if not shows_cursor(app, cell) { return look(app, cell).color }
-  if app.is_cursor_on_life() { cursor_on_life_color } else { cursor_color }
+  if app.is_cursor_on_life() { cursor_on_life_color } else { cursor_on_empty_color }
 }
 
 // Each cell is two characters wide, or a multiple of that if the whole grid would still fit.

@@ -130,7 +130,8 @@ test "the histories are gray where they agree, orange for the new and blue for t
 }
 
 test "no two of the overview's colors can be mixed up" {
-  shades = (Look.all.map(look => look.color) + [cursor_color, cursor_on_life_color]).map(shade_of)
+  shades =
+    (Look.all.map(look => look.color) + [cursor_on_empty_color, cursor_on_life_color]).map(shade_of)
   for i, shade in shades {
     // The shade of a flip's reach is meant to be faint.
     for other in shades[..i] { expect shade.distance(other) >= 0.1 }
@@ -143,13 +144,15 @@ fn in_16_colors(color: Color) -> Text {
 }
 
 test "with 16 colors, the cursor doesn't look like a cell that's only in the new history" {
-  expect in_16_colors(cursor_color) != in_16_colors(Look.only_new.color)
+  expect in_16_colors(cursor_on_empty_color) != in_16_colors(Look.only_new.color)
 }
 
 // The shade of a flip's reach is too faint for 16 colors, where it's drawn as empty.
 test "with 16 colors, no two of the overview's other colors are the same" {
   looks = Look.all.filter(look => look is not :in_reach)
-  sent = (looks.map(look => look.color) + [cursor_color, cursor_on_life_color]).map(in_16_colors)
+  sent = (looks.map(look => look.color) + [cursor_on_empty_color, cursor_on_life_color]).map(
+    in_16_colors
+  )
   expect Set.of(sent).size == sent.size
 }
 

@@ -56,10 +56,10 @@ fn has_cursor(model: Model, x: Int, y: Int) -> Bool {
   model.is_paused and (x, y) == (model.x, model.y)
 }
 
-// The cursor is green on a live cell, and yellow on an empty one.
+// The cursor is green on a live cell, and pink on an empty one.
 fn color_of(model: Model, x: Int, y: Int) -> Color {
   if not has_cursor(model, x, y) { return model.look(x, y).color }
-  if model.is_cursor_on_life() { :numbered(46) } else { :numbered(226) }
+  if model.is_cursor_on_life() { :numbered(46) } else { :numbered(213) }
 }
 
 // These two return the character at a place on a board of this size, and the colors that it shows.
