@@ -51,33 +51,34 @@ const first_preset = Preset.life
 
 pub type Gear = Size where it < speeds.size
 
-pub data App {
+// Other modules change the game only through `apply` and `tick`, so their claims always hold.
+pub type App {
   rng: Rng,
   // The width and height of the next scatter, which are what fits the window.
-  room: (Side, Side),
+  pub room: (Side, Side),
   // Free play, which is kept as it is during a challenge.
-  sandbox: Experiment,
-  round: Round? = none,
-  level: Level = 1,
-  cursor: Cell,
-  motion: Motion = :paused,
+  pub readonly sandbox: Experiment,
+  pub readonly round: Round? = none,
+  pub readonly level: Level,
+  pub readonly cursor: Cell,
+  pub readonly motion: Motion = :paused,
   gear: Gear = 2,
-  lens: Lens = :both,
-  is_close_up: Bool = false,
-  shows_help: Bool = false,
-  density: Percent = first_preset.density,
+  pub readonly lens: Lens = :both,
+  pub readonly is_close_up: Bool = false,
+  pub shows_help: Bool = false,
+  pub readonly density: Percent = first_preset.density,
   // The part of the rule that the digits change.
-  part: Part = :birth,
+  pub readonly part: Part = :birth,
   // Why the last action did nothing.
-  notice: Text? = none,
+  pub readonly notice: Text? = none,
 }
 
-pub fn App.new(seed: Int, room: (Side, Side)) -> App {
+pub fn App.new(seed: Int, room: (Side, Side), level: Level = 1) -> App {
   claim has_cursor_on_grid(result)
 
   var rng = random.new(seed)
   grid = Grid.scattered(room.0, room.1, first_preset.density, edit rng)
-  App { rng, room, cursor: grid.center(), sandbox: Experiment.new(grid, first_preset.rule) }
+  App { rng, room, level, cursor: grid.center(), sandbox: Experiment.new(grid, first_preset.rule) }
 }
 
 // The experiment that's on the screen.

@@ -107,7 +107,7 @@ test "every character of the close-up can be read, as can the cursor on any cell
     Look.all.map(look => (look.glyph, look.style())) + Look.all.map(look => patch_tile(look))
   for y in 0..challenge.height {
     for x in 0..challenge.width {
-      player.app.cursor = Cell { x, y }
+      player.aim_at(Cell { x, y })
       (glyph, style) = close_up_tile(player.app, player.app.cursor)
       expect glyph == "[]"
       tiles.push(("[]", style))

@@ -25,7 +25,7 @@ fn play(seed: Int) -> ui.Ending {
     var app = App.new(seed, view.room_in(columns, rows))
 
     // Only the close-up can be read without color.
-    app.is_close_up = ScreenIo.palette() is :plain | :no_color
+    if ScreenIo.palette() is :plain | :no_color { app.apply(:zoom) }
     options = ui.Options { uses_mouse: false, uses_alt: false }
     ui.run(edit app, options, (edit draft, edit provider) => with ui.View = edit provider {
       view.show(edit draft)

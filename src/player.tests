@@ -2,11 +2,10 @@
 import extra/term_ui as ui
 import extra/tui { Frame, Style }
 import ./app { App }
-import ./challenge { Challenge }
-import ./experiment { Experiment }
+import ./challenge { Challenge, Level }
 import ./grid { Cell, Grid }
 import ./pictures { grid_of }
-import ./rule { life }
+import ./rule { Part, Rule, life }
 import ./view { room_in, show }
 
 pub const up = "\x1b[A"
@@ -15,16 +14,43 @@ pub const shift_left = "\x1b[1;2D"
 
 pub data Player { app: App, session: ui.Session }
 
-pub fn Player.new(columns: Int = 80, rows: Int = 24, seed: Int = 1) -> Player {
-  Player { app: App.new(seed, room_in(columns, rows)), session: ui.Session.new((columns, rows)) }
+pub fn Player.new(columns: Int = 80, rows: Int = 24, seed: Int = 1, level: Level = 1) -> Player {
+  app = App.new(seed, room_in(columns, rows), level)
+  Player { app, session: ui.Session.new((columns, rows)) }
 }
 
 // Starts in Life on this grid, with the cursor at the top left.
-pub fn Player.on(picture: [Str]) -> Player {
+pub fn Player.on(picture: [Str]) -> Player { Player.drawing(grid_of(picture), life) }
+
+// Chooses this rule and draws this grid by hand, and leaves the cursor at the top left.
+pub fn Player.drawing(grid: Grid, chosen: Rule) -> Player {
   var player = Player.new()
-  player.app.sandbox = Experiment.new(grid_of(picture), life)
-  player.app.cursor = Cell { x: 0, y: 0 }
+  player.app.room = (grid.width, grid.height)
+  player.app.apply(:set_up(:wipe))
+  for part in Part.all {
+    for count in 0..=8 {
+      if chosen.counts(part)[count] != life.counts(part)[count] {
+        player.app.apply(:set_up(:toggle(count)))
+      }
+    }
+
+    player.app.apply(:set_up(:switch_part))
+  }
+
+  for y, row in grid.rows {
+    for x, is_alive in row {
+      player.aim_at(Cell { x, y })
+      if is_alive { player.app.apply(:set_up(:draw)) }
+    }
+  }
+
+  player.aim_at(Cell { x: 0, y: 0 })
+  expect player.grid() == grid and player.app.sandbox.original.rule == chosen
   player
+}
+
+pub fn Player.aim_at(edit self, cell: Cell) {
+  @app.apply(:move(i8(cell.x - @app.cursor.x), i8(cell.y - @app.cursor.y)))
 }
 
 pub fn Player.frame(edit self) -> Frame {

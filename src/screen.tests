@@ -3,7 +3,6 @@ import extra/tui { Color, Frame, Style }
 import ./board { Look }
 import ./challenge { Puzzle }
 import ./chart
-import ./experiment { Experiment }
 import ./grid { Cell, Grid }
 import ./model { Model }
 import ./player { Player, characters }
@@ -215,8 +214,7 @@ test "the screen agrees with the model, under any rule and on a grid of any shap
     if is_alive { grid.flip(Cell { x: at % width, y: at / width }) }
   }
 
-  var player = Player.on(["."])
-  player.app.sandbox = Experiment.new(grid, chosen)
+  var player = Player.drawing(grid, chosen)
   player.session.resize(window.size)
   _ = play(edit player, moves)
 }
@@ -239,8 +237,8 @@ test "a history that's showing alone looks just like a game that began with its 
   experiment = player.app.experiment()
   grid = if is_new { experiment.new_grid() } else { experiment.old_grid() }
 
-  var alone = Player.new()
-  alone.app.sandbox = Experiment.new(grid, experiment.original.rule)
+  var alone = Player.drawing(grid, experiment.original.rule)
+  alone.aim_at(player.app.cursor)
   _ = alone.press(view_keys)
   expect portrait(player.frame()) == portrait(alone.frame())
 }
@@ -283,8 +281,7 @@ fn has_patch_as_asked(model: Model, puzzle: Puzzle) -> Bool {
 test "a challenge is called solved at its deadline, for just those flips that solve it in the model" {
   set_time_limit(120s)
   (preset, level) = each((Preset.life, 1), (Preset.life, 2), (Preset.maze, 3), (Preset.anneal, 4))
-  var player = Player.new()
-  player.app.level = level
+  var player = Player.new(level: level)
   _ = player.press("p".repeat(Int(preset)) + "c")
   (puzzle, solution) = (player.challenge().puzzle, player.challenge().solution)
   asked = "{if level % 2 == 1 { "empty" } else { "alive" }} at generation {level + 1}"
@@ -298,7 +295,7 @@ test "a challenge is called solved at its deadline, for just those flips that so
   }
 
   var outcomes = Set<Bool>()
-  player.app.cursor = solution
+  player.aim_at(solution)
   for _ in 0..27 {
     _ = player.press("f")
     model.flip_cell()
@@ -334,8 +331,7 @@ test "a challenge is called solved at its deadline, for just those flips that so
 }
 
 test "the briefing says what the challenge asks" {
-  var player = Player.new()
-  player.app.level = 2
+  var player = Player.new(level: 2)
   screen = player.press("pc")
   sidebar =
     screen.lines()[1..8].map(line => line.trim_end().char_list()[56..].map(c => "{c}").join(""))

@@ -1,6 +1,5 @@
 import ./board { Look }
 import ./challenge
-import ./experiment { Experiment }
 import ./grid { Cell }
 import ./player { Player, right, shift_left, up }
 import ./preset { Preset }
@@ -174,8 +173,7 @@ test "the answer can be shown, but doesn't earn a level" {
 }
 
 test "the shade always covers a solution, and a hint narrows it" {
-  var player = Player.new()
-  player.app.level = each(1..=6)
+  var player = Player.new(level: each(1..=6))
   _ = player.press("c")
   for keys in ["", "h"] {
     _ = player.press(keys)
@@ -311,8 +309,7 @@ test "a magnified board is marked in full" {
 }
 
 test "at every level the marks make a square around a solution, which a hint makes 5 by 5" {
-  var player = Player.new()
-  player.app.level = each(1..=11)
+  var player = Player.new(level: each(1..=11))
   _ = player.press("c")
   (puzzle, solution) = (player.challenge().puzzle, player.challenge().solution)
   var in_reach = square(
@@ -324,7 +321,7 @@ test "at every level the marks make a square around a solution, which a hint mak
   _ = in_reach.swap_remove(player.app.cursor)  // The cursor covers its mark.
   expect player.marked() == in_reach
 
-  player.app.cursor = player.grid().moved(solution, 10, 0)
+  player.aim_at(player.grid().moved(solution, 10, 0))
   _ = player.press("h")
   marked = player.marked()
   expect square(solution.x - 4, solution.y - 4, 5)
@@ -347,8 +344,7 @@ test "the board tells apart the square, live cells and the patch, in any challen
   steps: [Aiming; 4],
 ) {
   set_time_limit(120s)
-  var player = Player.new(seed: seed)
-  player.app.level = 1 + level % 12
+  var player = Player.new(seed: seed, level: 1 + level % 12)
   _ = player.press("p".repeat(Int(preset)) + "c")
   if player.app.round is none { return }
 
@@ -391,8 +387,7 @@ test "no words are cut off in a window of 80 by 24, however long the rule is" {
   counts: List<Neighbors> = [3, 2, 1, 4, 5, 6, 7, 0, 8]
   size = each(1..=17)
   chosen = Rule.of(counts.first_items(size.ceil_div(2)), counts.first_items(size / 2))
-  var player = Player.new()
-  player.app.sandbox = Experiment.new(player.grid(), chosen)
+  var player = Player.drawing(Player.new().grid(), chosen)
   for keys in ["", ">f>", "v", "d", "c", "z", "s", "h", ">", "f>", "a>", "?"] {
     expect not player.press(keys).contains("…")
   }
