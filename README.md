@@ -52,16 +52,17 @@ These hold for every grid, rule and flip.
 
 **Challenges**
 - Every challenge has a flip that solves it, and isn't solved by doing nothing. That holds because both cases are run whenever a challenge is made, and one that fails is thrown away. That one is found at all is only tested.
-- A challenge is 27 by 16, has the rule of free play, and has the deadline for the level that it was made for.
+- A challenge is 27 by 16, has the rule of free play, and has the deadline for its level.
 - A challenge is judged solved exactly when its deadline has come and the player's flip left the patch as asked. Putting that into words is only tested.
 - It earns one level when it's run to its deadline and solved before its answer has been shown, and in no other way. Leaving it or skipping it doesn't change the level.
 - The square of where to look is exactly the cells near enough to affect the patch in time, or after a hint a square of 5 by 5 that never moves. Either way it holds a flip that solves the challenge.
 
 **The player's actions.** These cover every action and every tick of the clock. Which action a key stands for is only tested.
 - The cursor stays on the grid. Moving it pauses, and in a challenge goes back to generation 0.
+- A tick moves time by one generation, forward while running and back while rewinding, and stops at the start or a deadline. It doesn't move while paused.
 - A flip is made at the cursor: in the present in free play, and at generation 0 in a challenge. An undo removes it.
 - In free play, only a digit or a preset changes the rule, only setting up changes the start, and only setting up, a flip or an undo changes the flip. A digit changes one neighbor count, and runs the same start again.
-- Free play's histories are kept as they were during a challenge.
+- Free play's histories, zoom and density are kept as they were during a challenge.
 
 **The board and the chart.** These stop short of the screen. That every cell and bar is drawn, and how it looks, is only tested.
 - The look that's chosen for a cell tells which of the histories on show it's alive in. When the grid fits the window, each character that the overview draws has the colors of the two cells in its place, or the cursor's.

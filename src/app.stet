@@ -158,6 +158,15 @@ pub fn App.apply(edit self, action: Action) {
     @round is some(round)
       and round.attempt.challenge.puzzle.rule == @sandbox.original.rule
       and round.level == (old self).next_level()
+      and round.attempt.challenge.puzzle.deadline == min(round.level + 1, 12)
+  }
+
+  claim if action is :leave_challenge { @round is none }
+
+  // Once the answer has been asked for, that challenge can't earn a level.
+  claim if action is :answer and @round is some(round) { round.saw_answer }
+  claim if old @round is some(before) and before.saw_answer and action is not :new_challenge {
+    @round?.saw_answer != false and @next_level() == (old self).next_level()
   }
 
   // Only solving a challenge raises the level, so leaving or skipping one keeps it.
@@ -216,6 +225,21 @@ pub fn App.tick(edit self) {
   claim if @round is not none { @sandbox == old @sandbox }
   claim @round?.attempt.challenge == (old @round)?.attempt.challenge
   claim @round?.level == (old @round)?.level and @level == old @level
+  claim if old @round is some(before) and before.saw_answer {
+    @round?.saw_answer == true and @next_level() == (old self).next_level()
+  }
+
+  // Time moves by one generation the way that was chosen, unless it's at the start or a deadline.
+  spec was = (old self).experiment().generation()
+  claim @experiment().generation() == match old @motion {
+    :paused => was
+    :rewinding => max(was - 1, 0)
+    :running => if old @round is some(before) and before.attempt.is_at_deadline() {
+      was
+    } else {
+      was + 1
+    }
+  }
 
   match @motion {
     :paused => {}
