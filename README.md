@@ -48,12 +48,12 @@ These hold for every grid, rule and flip.
 - The new history begins with the chosen cell changed, and no other.
 - Differences never spread faster than one cell per generation, and there are none before the flip.
 - The count that's kept for each generation is exactly the number of cells that differed.
-- A change is judged healed exactly when the two grids are identical, and its healing is dated to the first generation in which they were. It's judged to have taken over exactly while at least 12 of the 16 regions hold a difference, and otherwise the number of regions is right. Putting a verdict into words is only tested.
+- A change is judged healed exactly when the two grids are identical, and its healing is dated to the first generation in which they were. It's judged to have taken over exactly while at least 12 of the 16 regions hold a difference, and otherwise the number of regions is right. The word "Healed" is chosen exactly when it has healed. The rest of a verdict's wording is only tested.
 
 **Challenges**
 - Every challenge has a flip that solves it, and isn't solved by doing nothing. That holds because both cases are run whenever a challenge is made, and one that fails is thrown away. That one is found at all is only tested.
 - A challenge is 27 by 16, has the rule of free play, and has the deadline for its level.
-- A challenge is judged solved exactly when its deadline has come and the player's flip left the patch as asked. Putting that into words is only tested.
+- A challenge is judged solved exactly when its deadline has come and the player's flip left the patch as asked. The word "Solved" is chosen exactly then, unless the answer has been shown. The rest of the wording is only tested.
 - It earns one level when it's run to its deadline and solved before its answer has been shown, and in no other way. Leaving it or skipping it doesn't change the level.
 - The square of where to look is exactly the cells near enough to affect the patch in time, or after a hint a square of 5 by 5 that never moves. Either way it holds a flip that solves the challenge.
 

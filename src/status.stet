@@ -22,6 +22,11 @@ fn announce(word: Str, color: Color, details: Str) {
 }
 
 fn outcome(experiment: Experiment) {
+  // A change is called healed when the two grids are identical, and only then.
+  spec is_healed = experiment.age() is not none and experiment.old_grid() == experiment.new_grid()
+  claim before announce(word, _, _) { (word == "Healed") == is_healed }
+  claim if is_healed { announce called }
+
   change = experiment.change else {
     if experiment.original.furthest == 0 {
       return ui.label("Press Space, and let it run for a while.")
@@ -51,6 +56,11 @@ fn outcome(experiment: Experiment) {
 }
 
 fn progress(round: Round) {
+  // The player is told that she solved it just when she has, unless she was shown the answer.
+  spec is_earned = round.attempt.is_solved() and not round.saw_answer
+  claim before announce(word, _, _) { (word == "Solved") == is_earned }
+  claim if is_earned { announce called }
+
   attempt = round.attempt
   puzzle = attempt.challenge.puzzle
   asked = "{puzzle.goal.name} at generation {puzzle.deadline}"
