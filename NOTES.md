@@ -1,7 +1,10 @@
 # Notes
 
 ## Open questions
-None.
+The spec doesn't settle these. Each says what's built, and what could be instead.
+1. Should "Taken over" depend on how many cells differ? It depends only on how widely they're spread, so 12 scattered cells can count, and a large solid blot may not. It could also ask for a share of the grid.
+2. Should a flip of the player's own be called "Solved" after she has seen the answer? It's called "Answer", even if it's another cell. It could be "Solved", and still earn no level.
+3. Should there be a way back to an easier challenge? The level only rises until the game is quit, even under a new rule. It could start again with each rule.
 
 ## Rules that must always hold
 1. Every cell is born, survives or dies by the rule that I chose, and the grid wraps at all four edges.
@@ -10,7 +13,7 @@ None.
 4. Differences never spread faster than one cell per generation.
 5. A change is called healed only when the two grids are identical.
 6. Every challenge is made from a flip that has been run and is known to solve it, and doing nothing never solves one.
-7. I'm told that I solved a challenge exactly when my flip leaves the patch as asked, at the generation asked.
+7. I'm told that I solved a challenge exactly when my flip leaves the patch as asked, at the generation asked, unless I've been shown the answer.
 8. While I aim at generation 0 with both histories showing, the screen marks the whole "where to look" square and nothing else, and a cell in that square solves the challenge. Only the cursor and the cell that I last flipped may cover a mark.
 9. A mark never hides whether a cell is alive, or whether it's in the patch, even without color. Nor does the patch hide which histories a cell is alive in.
 
@@ -23,7 +26,8 @@ None.
 - Cells are drawn only at generation 0, and drawing drops the flip.
 - The title's count of live cells, and the cursor's line and color, are about the history that's showing. With both showing, the count is the new history's, and the cursor is about the old one, which is the one that a flip changes.
 - Moving the cursor pauses. In a challenge it also goes back to generation 0.
-- A wipe pauses, and so does listing the keys.
+- A wipe pauses, and so does listing the keys. Any key closes that list, and does nothing else unless it's `q` or one of the terminal's own, such as Ctrl-C.
+- Alt and a key are read as Esc and then that key, so they leave a challenge.
 - A change has taken over while at least 12 of the grid's 16 regions, 4 by 4, hold a difference.
 - The chart runs from the flip to the present. A bar for several generations shows the largest count, and a healed change stops being squeezed once it's down to half the chart.
 - A challenge is on a grid of 27 by 16, with a patch of 3 by 3. Level n has its deadline at generation n + 1, up to 12. Odd levels ask for an empty patch and even ones for a live one, where the grid allows it.
