@@ -54,7 +54,7 @@ These hold for every grid, rule and flip.
 - Every challenge has a flip that solves it, and isn't solved by doing nothing. That holds because both cases are run whenever a challenge is made, and one that fails is thrown away. That one is found at all is only tested.
 - A challenge is 27 by 16, has the rule of free play, and has the deadline for its level.
 - A challenge is judged solved exactly when its deadline has come and the player's flip left the patch as asked. The word "Solved" is chosen exactly then, unless the answer has been shown. The rest of the wording is only tested.
-- It earns one level when it's run to its deadline and solved before its answer has been shown, and in no other way. Leaving it or skipping it doesn't change the level.
+- It earns one level when it's run to its deadline and solved before its answer has been shown, and in no other way. Leaving it or skipping it doesn't change the level, and a level is never lost.
 - The square of where to look is exactly the cells near enough to affect the patch in time, or after a hint a square of 5 by 5 that never moves. Either way it holds a flip that solves the challenge.
 
 **The player's actions.** These cover every action and every tick of the clock. Which action a key stands for is only tested.
@@ -74,7 +74,7 @@ These hold for every grid, rule and flip.
 ## What's only tested
 - The screen of free play: the board, the title, the verdict and the chart are compared with a plain model after each move. That's done on the grid that the game opens on, and on grids of up to 9 by 9 under random rules, in the overview and the close-up, scrolled and magnified.
 - A challenge's board and verdict are compared with the same model, for a row of flips in each of four challenges. The marks are read from the screen at levels 1 to 11, and in random challenges.
-- That the colors can be told apart and have the hues that are named above, on a terminal with 256 colors. With 16, only that they stay different is tested, and the shade of a flip's reach shows only when zoomed in. With none, the characters are tested.
+- That the colors can be told apart, and that the cells have the hues that are named above, on a terminal with 256 colors. With 16, only that they stay different is tested, and the shade of a flip's reach shows only when zoomed in. With none, the characters are tested.
 - What each key does beyond the above, such as how far it moves in time, the speeds, the presets and the size of a new grid.
 - That a challenge is found for each well-known rule, which goal it has, and how many flips solve it.
 - The shade of a flip's reach, the heights of the chart's bars, the timeline and the legend.

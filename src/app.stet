@@ -163,6 +163,9 @@ pub fn App.apply(edit self, action: Action) {
 
   claim if action is :leave_challenge { @round is none }
 
+  // A level that was earned is never lost.
+  claim @next_level() >= (old self).next_level()
+
   // Once the answer has been asked for, that challenge can't earn a level.
   claim if action is :answer and @round is some(round) { round.saw_answer }
   claim if old @round is some(before) and before.saw_answer and action is not :new_challenge {
@@ -225,6 +228,7 @@ pub fn App.tick(edit self) {
   claim if @round is not none { @sandbox == old @sandbox }
   claim @round?.attempt.challenge == (old @round)?.attempt.challenge
   claim @round?.level == (old @round)?.level and @level == old @level
+  claim @next_level() >= (old self).next_level()
   claim if old @round is some(before) and before.saw_answer {
     @round?.saw_answer == true and @next_level() == (old self).next_level()
   }
