@@ -2,9 +2,8 @@
 
 ## Open questions
 The spec doesn't settle these. Each says what's built, and what could be instead.
-1. Should "Taken over" depend on how many cells differ? It depends only on how widely they're spread, so 12 scattered cells can count, and a large solid blot may not. It could also ask for a share of the grid.
-2. Should a flip of the player's own be called "Solved" after she has seen the answer? It's called "Answer", even if it's another cell. It could be "Solved", and still earn no level.
-3. Should there be a way back to an easier challenge? The level only rises until the game is quit, even under a new rule. It could start again with each rule.
+1. Should the chart be hidden while the map is open? It still shows my own flip, as the timeline does, though the line above it is about the cursor's cell.
+2. Should the cursor show its cell's kind in the map's close-up? It covers the cell with `[]`, as it does everywhere, and the verdict's line and the cursor's line tell the kind and whether it's alive.
 
 ## Rules that must always hold
 1. Every cell is born, survives or dies by the rule that I chose, and the grid wraps at all four edges.
@@ -16,6 +15,9 @@ The spec doesn't settle these. Each says what's built, and what could be instead
 7. I'm told that I solved a challenge exactly when my flip leaves the patch as asked, at the generation asked, unless I've been shown the answer.
 8. While I aim at generation 0 with both histories showing, the screen marks the whole "where to look" square and nothing else, and a cell in that square solves the challenge. Only the cursor and the cell that I last flipped may cover a mark.
 9. A mark never hides whether a cell is alive, or whether it's in the patch, even without color. Nor does the patch hide which histories a cell is alive in.
+10. What the map says of a cell is exactly what I see if I flip that cell and run that far. It never guesses.
+11. Looking at the map changes neither history, nor my flip.
+12. A challenge leaves free play as it was, apart from pausing it and moving the cursor.
 
 ## Other rules
 - A scatter or a wipe makes a grid that fits the window, and is at least 16 by 16. A resize keeps the grid, and a board that's too small for it scrolls with the cursor.
@@ -28,13 +30,25 @@ The spec doesn't settle these. Each says what's built, and what could be instead
 - Moving the cursor pauses. In a challenge it also goes back to generation 0.
 - A wipe pauses, and so does listing the keys. Any key closes that list, and does nothing else unless it's `q` or one of the terminal's own, such as Ctrl-C.
 - Alt and a key are read as Esc and then that key, so they leave a challenge.
-- A change has taken over while at least 12 of the grid's 16 regions, 4 by 4, hold a difference.
+- A change has taken over while at least 12 of the grid's 16 regions, 4 by 4, hold a difference, however few cells that is.
 - The chart runs from the flip to the present. A bar for several generations shows the largest count, and a healed change stops being squeezed once it's down to half the chart.
 - A challenge is on a grid of 27 by 16, with a patch of 3 by 3. Level n has its deadline at generation n + 1, up to 12. Odd levels ask for an empty patch and even ones for a live one, where the grid allows it.
 - A patch is alive if at least one of its cells is.
 - A challenge's flip is made at generation 0.
-- Any flip that works solves a challenge, and there's no limit on tries. Solving it raises the level, even after a hint, but not after the answer was shown.
+- Any flip that works solves a challenge, and there's no limit on tries. Solving it raises the level, even after a hint, but not after the answer was shown, when any flip that works is called "Answer". The level never falls, even under a new rule.
 - The "where to look" square is every cell near enough to affect the patch by the deadline. A hint replaces it with a square of 5 by 5, and asking again gives the same one. Both wrap at the edges. Asking for a hint drops the flip, and goes back to generation 0.
-- If no challenge is found for a rule, the game says so and changes nothing. A challenge is always shown close up. Free play's histories and zoom are kept as they were during it, but the two share the speed and the choice of which history to show.
+- If no challenge is found for a rule, the game says so and changes nothing. A challenge is always shown close up.
+- A challenge starts at half of free play's speed, and the next one keeps the speed of the last. Esc brings back free play's speed, its choice of history and its map, which isn't worked on meanwhile. Challenges and scatters draw on the same random numbers.
 - Leaving a challenge puts the cursor on free play's flip, or else in the middle.
 - Without color, the game starts zoomed in, where each kind of cell has its own glyph.
+
+## The map's rules
+- Opening the map pauses. It's about flipping each cell alone, in the old history at the generation on show. It ignores my flip, and the live cells, the title's count and the cursor are the old history's.
+- An outcome is the verdict at the end of the look-ahead, so a change that heals in that very generation has healed. The look-ahead goes from 100 to 400 to 25, and is kept while the map is closed.
+- The cells that are worked out are ranked by most cells differing at the end, then latest to heal, then reading order. `n` goes to the best from the last, or from a cell that isn't worked out. `t` counts a cell that heals in one generation too. With nowhere to go, `b`, `n` and `t` give a notice.
+- The map fills in only while it's open, nearest the cursor first, by king's moves that may cross the edges. A cell that has been begun is finished before the work follows the cursor.
+- Meanwhile every key answers within a quarter of a second, in windows up to 200 by 60. At 80 by 24, the map of `--seed 3` at generation 100 is complete within ten seconds.
+- Only the last map is remembered. It goes on from where it was whenever the cells, the rule and the look-ahead are the same, even at another generation.
+- Space, `r`, `f`, Enter and `v` close the map, and then do what they usually do. Other keys keep it open, and it's at once about what's on show. `u` still undoes my flip, and `g` still goes back to it.
+- With the map closed, `l`, `b`, `n` and `t` only give a notice. In a challenge, so does `m`.
+- The legend fits at 80 by 24. The overview has one color for each kind of cell, alive or not, and those and the cursor's differ even with 16 colors. In the close-up, a cell's characters alone tell its kind and whether it's alive.
