@@ -64,6 +64,8 @@ pub type App {
   pub readonly motion: Motion = :paused,
   gear: Gear = 2,
   pub readonly lens: Lens = :both,
+  // During a challenge, the gear and the lens that free play was left with.
+  set_aside: (Gear, Lens) = (0, :both),
   pub readonly is_close_up: Bool = false,
   pub shows_help: Bool = false,
   pub readonly density: Percent = first_preset.density,
@@ -116,6 +118,10 @@ spec fn App.next_level(self) -> Int {
   if @round is some(round) { round.next_level() } else { @level }
 }
 
+spec fn App.free_play_settings(self) -> (Gear, Lens) {
+  if @round is none { (@gear, @lens) } else { @set_aside }
+}
+
 pub fn App.apply(edit self, action: Action) {
   claim if has_cursor_on_grid(old self) { has_cursor_on_grid(self) }
 
@@ -125,6 +131,11 @@ pub fn App.apply(edit self, action: Action) {
   // So is every setting that a challenge doesn't show.
   claim if old @round is not none or @round is not none {
     @is_close_up == old @is_close_up and @density == old @density and @part == old @part
+  }
+
+  // Its speed and its choice of history come back as they were left.
+  claim if old @round is not none or @round is not none {
+    @free_play_settings() == (old self).free_play_settings()
   }
 
   // Only setting up changes the old history, and only that, a flip or an undo changes the new one.
@@ -226,6 +237,7 @@ pub fn App.tick(edit self) {
   claim if has_cursor_on_grid(old self) { has_cursor_on_grid(self) }
   claim is_same_setup(@sandbox, old @sandbox)
   claim if @round is not none { @sandbox == old @sandbox }
+  claim @free_play_settings() == (old self).free_play_settings()
   claim @round?.attempt.challenge == (old @round)?.attempt.challenge
   claim @round?.level == (old @round)?.level and @level == old @level
   claim @next_level() >= (old self).next_level()
@@ -352,6 +364,7 @@ fn App.new_challenge(edit self) {
     return
   }
 
+  if @round is none { @set_aside = (@gear, @lens) }
   @round = Round.new(found, @level)
   @lens = :both
   @aim(found.puzzle.patch)
@@ -360,6 +373,7 @@ fn App.new_challenge(edit self) {
 fn App.leave_challenge(edit self) {
   @level = (@round else return).next_level()
   @round = none
+  (@gear, @lens) = @set_aside
   @aim(@sandbox.change?.cell else @sandbox.old_grid().center())
 }
 

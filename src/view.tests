@@ -369,6 +369,15 @@ test "a challenge can't be edited, and leaves free play as it was" {
   expect player.press("\x1b").contains("generation 20 ") and player.app.sandbox == before
 }
 
+test "Esc brings back free play's speed and choice of history, after one challenge or several" {
+  var player = Player.new(seed: 3)
+  before = player.press("v+")
+  expect before.contains("Showing the old history") and before.contains("20 a second")
+  expect player.press("c").contains("10 a second")
+  expect player.press(each("--", "--vvc", "-fc-h")).contains(" 2 a second")
+  expect player.press("\x1b") == before
+}
+
 test "z in a challenge doesn't zoom free play out of sight" {
   var player = Player.new()
   before = player.press(each("", "z"))
