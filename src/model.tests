@@ -3,6 +3,7 @@
 import ./app { Lens }
 import ./board { Look }
 import ./rule { Rule }
+import ./trial { Outcome }
 
 // These are indexed by row and then by column.
 pub type Cells = List<List<Bool>>
@@ -120,6 +121,20 @@ pub fn Model.counts(self) -> List<Size> {
 
 fn quarter(at: Int, side: Int) -> Int { [1, 2, 3].count(line => 4 * at >= line * side) }
 
+fn Model.regions(self, cells: [(Int, Int)]) -> Int {
+  Set.of(cells.map(((x, y)) => (quarter(x, @width()), quarter(y, @height())))).size
+}
+
+// Flips this cell of the old history in a copy of the game, and runs that to the very end.
+pub fn Model.outcome(self, x: Int, y: Int, look_ahead: Int) -> Outcome {
+  var game = Model { rule: @rule, olds: [@old_cells()], x, y }
+  game.flip_cell()
+  game.travel(look_ahead)
+  cells = game.differences(Flip { x, y, generation: 0 }, look_ahead)
+  if cells.is_empty() { return :healed(game.counts().count(count => count > 0)) }
+  if @regions(cells) >= 12 { :taken_over(cells.size) } else { :apart(cells.size) }
+}
+
 pub fn Model.status(self) -> Text {
   flip = @flip else {
     if @olds.size == 1 { return "Press Space, and let it run for a while." }
@@ -131,7 +146,7 @@ pub fn Model.status(self) -> Text {
   }
 
   cells = @differences(flip, @age())
-  regions = Set.of(cells.map(((x, y)) => (quarter(x, @width()), quarter(y, @height())))).size
+  regions = @regions(cells)
   differ = if cells.size == 1 {
     "1 cell differs"
   } else {
