@@ -2,6 +2,7 @@
 import random { Rng }
 import ./challenge { Challenge, Level }
 import ./experiment { Experiment, is_same_setup }
+import ./flip_map { FlipMap }
 import ./grid { Cell, Grid, Percent, Side }
 import ./preset { Preset }
 import ./round { Round }
@@ -23,6 +24,7 @@ pub type Action =
   | change_lens
   | zoom
   | set_up(Setup)
+  | open_or_close_map
   | new_challenge
   | leave_challenge
   | hint
@@ -48,16 +50,25 @@ const speeds = [2, 5, 10, 20, 40]
 const jump_size = 10
 const density_step = 5
 const first_preset = Preset.life
+const first_look_ahead = 100
+
+// How many cells times generations the map works through between looks at the keyboard. This takes
+// about 20 ms, which leaves a much slower machine time to answer a key in a quarter of a second.
+const map_work_per_slice = 2_000_000
 
 pub type Gear = Size where it < speeds.size
 
-// Other modules change the game only through `apply` and `tick`, so their claims always hold.
+// Other modules change the game only through `apply`, `tick` and `work_on_map`, so their claims
+// always hold.
 pub type App {
   rng: Rng,
   // The width and height of the next scatter, which are what fits the window.
   pub room: (Side, Side),
   // Free play, which is kept as it is during a challenge.
   pub readonly sandbox: Experiment,
+  // Free play's map, which is remembered while it's closed and during a challenge.
+  last_map: FlipMap? = none,
+  is_map_open: Bool = false,
   pub readonly round: Round? = none,
   pub readonly level: Level,
   pub readonly cursor: Cell,
@@ -93,16 +104,28 @@ pub fn App.aiming_round(self) -> read Round? {
   if @round is some(round) and round.attempt.experiment.generation() == 0 { round } else { none }
 }
 
+// The map, if it's on the screen.
+pub fn App.map(self) -> read FlipMap? {
+  if @is_map_open and @round is none and @last_map is some(map) { map } else { none }
+}
+
+// The map is about the old history, whichever was chosen before it was opened.
+fn App.lens_in_use(self) -> Lens {
+  if @map() is none { @lens } else { :old_only }
+}
+
 // With both histories showing, this counts the new one.
 pub fn App.population(self) -> Size {
   experiment = @experiment()
-  (if @lens is :old_only { experiment.old_grid() } else { experiment.new_grid() }).population()
+  grid = if @lens_in_use() is :old_only { experiment.old_grid() } else { experiment.new_grid() }
+  grid.population()
 }
 
 // With both histories showing, this is about the old one, which is the one that a flip changes.
 pub fn App.is_cursor_on_life(self) -> Bool {
   experiment = @experiment()
-  (if @lens is :new_only { experiment.new_grid() } else { experiment.old_grid() }).is_alive(@cursor)
+  grid = if @lens_in_use() is :new_only { experiment.new_grid() } else { experiment.old_grid() }
+  grid.is_alive(@cursor)
 }
 
 spec fn has_cursor_on_grid(app: App) -> Bool {
@@ -200,6 +223,8 @@ pub fn App.apply(edit self, action: Action) {
   }
 
   @notice = none
+  if @round is none and closes_map(action) { @is_map_open = false }
+
   match action {
     :run_or_pause => @motion = if @motion is :paused { :running } else { :paused }
     :rewind_or_pause => @motion = if @motion is :rewinding { :paused } else { :rewinding }
@@ -219,12 +244,36 @@ pub fn App.apply(edit self, action: Action) {
     :set_up(_) if @round is not none =>
       @notice = "A challenge's cells and rule are fixed. Esc goes back to free play."
     :set_up(setup) => @set_up(setup)
+    :open_or_close_map if @round is not none =>
+      @notice = "A map would spoil the challenge. Esc goes back to free play."
+    :open_or_close_map => (@is_map_open, @motion) = (not @is_map_open, :paused)
     :new_challenge => @new_challenge()
     :leave_challenge => @leave_challenge()
     :hint => @hint()
     :answer => @answer()
     :show_help => (@shows_help, @motion) = (true, :paused)
   }
+
+  if @is_map_open { @refresh_map() }
+}
+
+fn closes_map(action: Action) -> Bool {
+  action is :run_or_pause | :rewind_or_pause | :flip | :change_lens
+}
+
+// Begins the map again, unless it's already about the old history's present.
+fn App.refresh_map(edit self) {
+  history = @sandbox.original
+  if @last_map is some(map) and map.is_about(history.now.value, history.rule) { return }
+  @last_map = FlipMap.new(history.now, history.rule, first_look_ahead)
+}
+
+// Call this as often as possible, while the map is on the screen and isn't complete.
+pub fn App.work_on_map(edit self) {
+  if @map() is none { return }
+  edit map = @last_map else return
+  grid = map.start.value
+  map.work(@cursor, map_work_per_slice.ceil_div(grid.width * grid.height))
 }
 
 // A challenge is only a few generations long, so it runs at half the speed.

@@ -19,6 +19,10 @@ pub fn FlipMap.new(start: Frozen<Grid>, rule: Rule, look_ahead: LookAhead) -> Fl
   FlipMap { start, rule, look_ahead, outcomes }
 }
 
+pub fn FlipMap.is_about(self, grid: Grid, rule: Rule) -> Bool {
+  @start.value == grid and @rule == rule
+}
+
 pub fn FlipMap.outcome(self, cell: Cell) -> Outcome? {
   require @start.value.has(cell)
 

@@ -41,6 +41,7 @@ test action_of {
   "0"         => :set_up(:toggle(0))
   "8"         => :set_up(:toggle(8))
   "p"         => :set_up(:next_preset)
+  "m"         => :open_or_close_map
   "c"         => :new_challenge
   "\x1b"      => :leave_challenge
   "h"         => :hint

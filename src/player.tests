@@ -3,6 +3,7 @@ import extra/term_ui as ui
 import extra/tui { Frame, Style }
 import ./app { App }
 import ./challenge { Challenge, Level }
+import ./flip_map { FlipMap }
 import ./grid { Cell, Grid }
 import ./pictures { grid_of }
 import ./rule { Part, Rule, life }
@@ -95,3 +96,15 @@ pub fn Player.try_flip(edit self, cell: Cell) -> Text {
   _ = @press(right.repeat(across) + up.repeat(upward) + "f")
   @wait(1s)
 }
+
+// Waits until the map is complete, which mustn't take more than a minute of the game's time.
+pub fn Player.finish_map(edit self) -> Text {
+  for _ in 0..600 {
+    if @map().is_complete() { return @press("") }
+    _ = @wait(100ms)
+  }
+
+  panic("the map wasn't completed")
+}
+
+pub fn Player.map(self) -> FlipMap { @app.map() else panic("the map isn't open") }

@@ -6,12 +6,33 @@ import ./board { Look }
 import ./chart { healed_color }
 import ./experiment { Experiment }
 import ./round { Round }
+import ./trial { Outcome }
 import ./verdict { judge, region_count }
 
 pub const taken_over_color: Color = :red
 
 pub fn show(app: App) {
-  if app.round is some(round) { progress(round) } else { outcome(app.sandbox) }
+  if app.round is some(round) {
+    progress(round)
+  } else if app.map() is some(map) {
+    ui.label(
+      "Flip here: {forecast(map.outcome(app.cursor), app.sandbox.generation(), map.look_ahead)}."
+    )
+  } else {
+    outcome(app.sandbox)
+  }
+}
+
+fn cells_differ(count: Size) -> Text { count.with_noun("cell differs", "cells differ") }
+
+fn forecast(known: Outcome?, now: Size, look_ahead: Size) -> Text {
+  found = known else return "not worked out yet"
+  end = now + look_ahead
+  match found {
+    :healed(after) => "heals at generation {now + after}"
+    :apart(cells) => "still apart at generation {end}, {cells_differ(cells)}"
+    :taken_over(cells) => "taken over at generation {end}, {cells_differ(cells)}"
+  }
 }
 
 fn announce(word: Str, color: Color, details: Str) {
@@ -37,7 +58,7 @@ fn outcome(experiment: Experiment) {
 
   verdict = judge(experiment)
     else return ui.label("The flip is still to come, at generation {change.generation}.")
-  differ = change.counts[change.counts.size - 1].with_noun("cell differs", "cells differ")
+  differ = cells_differ(change.counts[change.counts.size - 1])
   flipped = "Flipped at {change.generation}."
   match verdict {
     :healed(after) => announce(

@@ -48,6 +48,7 @@ pub fn show(edit app: App) {
   })
 
   if app.motion is not :paused and ui.every("tick", 1s / app.speed()) { app.tick() }
+  if app.map()?.is_complete() == false and ui.every("map", 1ms) { app.work_on_map() }
 
   ui.with_size((columns, rows) => {
     app.room = room_in(columns, rows)
@@ -91,7 +92,7 @@ fn differences(experiment: Experiment) {
 fn footer(app: App) {
   if app.notice is some(notice) { return ui.label(notice, style: Style { color: :yellow }) }
   hints = if app.round is none {
-    "Space run  r rewind  , . step  f flip  z zoom  c challenge  ? keys  q quit"
+    "Space run  r rewind  ,. step  f flip  m map  z zoom  c challenge  ? keys  q quit"
   } else {
     "f flip  , . step  h hint  a answer  c next  Esc free play  ? keys  q quit"
   }

@@ -469,7 +469,7 @@ test "Tab goes from birth to survival and back" {
   expect player.press("\t\t1").contains("> birth    ·1·3·····")
 }
 
-const all_keys = " r.,><g-+fuvzs[]wdp\t0238cha?\x1b"
+const all_keys = " r.,><g-+fuvzms[]wdp\t0238cha?\x1b"
 
 test "no keys leave the cursor off the grid, as time passes and the window changes" (
   choices: [u8; 24],
@@ -488,7 +488,7 @@ test "no keys leave the cursor off the grid, as time passes and the window chang
 test "a screen of any size can be drawn" (columns: u8, rows: u8) {
   var player = Player.new()
   player.session.resize((Int(columns), Int(rows)))
-  for keys in ["", ">f>", "z", "?"] { _ = player.press(keys) }
+  for keys in ["", ">f>", "z", "?", " m", "z"] { _ = player.press(keys) }
 }
 
 test "a challenge can be drawn in a small window" {
