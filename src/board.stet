@@ -1,9 +1,11 @@
-// Draws the two histories on one grid, with their disagreements in color.
+// Draws the two histories on one grid, with their disagreements in color, or else the map.
 import extra/tui { Color, Frame, Style }
 import ./app { App }
 import ./automaton { following }
+import ./flip_map { FlipMap }
 import ./grid { Cell, Side }
 import ./round { Round }
+import ./trial { Outcome }
 
 // The glyphs are for the close-up, where they tell cells apart even without color.
 pub table Look | color: Color   | glyph: Str | meaning: Str {
@@ -43,6 +45,32 @@ pub table Mark   | glyph: Str | color: Color   | background: Color {
 }
 
 pub fn Mark.style(self) -> Style { Style { color: @color, background: @background, bold: true } }
+
+// The kinds of cell on the map. None is green or pink, since the cursor is.
+pub table Kind | color: Color   | ink: Color     | glyph: Str | meaning: Str {
+  heals_in_one | :numbered(233) | :numbered(248) | "."        | "heals in one"
+  heals_later  | :numbered(32)  | :numbered(231) | "o"        | "heals later"
+  still_apart  | :numbered(208) | :numbered(231) | "+"        | "still apart"
+  taken_over   | :numbered(160) | :numbered(231) | "X"        | "taken over"
+  unknown      | :numbered(241) | :numbered(250) | "?"        | "not worked out"
+}
+
+pub table kind_of(outcome: Outcome?) -> Kind {
+  some(:healed(1))     => :heals_in_one
+  some(:healed(_))     => :heals_later
+  some(:apart(_))      => :still_apart
+  some(:taken_over(_)) => :taken_over
+  none                 => :unknown
+}
+
+pub fn Kind.style(self) -> Style { Style { color: @ink, background: @color } }
+
+// In the map's close-up, this follows the kind's glyph if the cell is alive.
+pub const life_glyph = "█"
+
+fn map_glyphs(kind: Kind, is_alive: Bool) -> Text {
+  "{kind.glyph}{if is_alive { life_glyph } else { " " }}"
+}
 
 // The shade shows where a difference could have traveled by now.
 fn is_shaded(app: App, cell: Cell) -> Bool {
@@ -141,10 +169,18 @@ fn draw_overview(edit frame: Frame, app: App) {
 }
 
 fn overview_color(app: App, cell: Cell) -> Color {
-  claim if cell != app.cursor { result == look(app, cell).color }
+  claim if cell != app.cursor and app.map() is none { result == look(app, cell).color }
+  claim if cell != app.cursor and app.map() is some(map) {
+    result == kind_of(map.outcome(cell)).color
+  }
 
-  if not shows_cursor(app, cell) { return look(app, cell).color }
-  if app.is_cursor_on_life() { cursor_on_life_color } else { cursor_on_empty_color }
+  if shows_cursor(app, cell) {
+    if app.is_cursor_on_life() { cursor_on_life_color } else { cursor_on_empty_color }
+  } else if app.map() is some(map) {
+    kind_of(map.outcome(cell)).color
+  } else {
+    look(app, cell).color
+  }
 }
 
 // Each cell is two characters wide, or a multiple of that if the whole grid would still fit.
@@ -163,6 +199,8 @@ fn draw_close_up(edit frame: Frame, app: App) {
 }
 
 fn close_up_tile(app: App, cell: Cell) -> (Text, Style) {
+  if app.map() is some(map) { return map_tile(app, map, cell) }
+
   seen = look(app, cell)
   is_in_patch = app.round is some(round) and round.attempt.challenge.puzzle.marks(cell)
   (glyph, style) = if is_marked(app, cell) and mark_for(seen, is_in_patch) is some(mark) {
@@ -177,6 +215,15 @@ fn close_up_tile(app: App, cell: Cell) -> (Text, Style) {
 
   color = if seen is :alive | :only_new { black } else { cursor_color }
   ("[]", Style { color, background: style.background, bold: true })
+}
+
+fn map_tile(app: App, map: FlipMap, cell: Cell) -> (Text, Style) {
+  if shows_cursor(app, cell) {
+    return ("[]", Style { color: cursor_color, background: black, bold: true })
+  }
+
+  kind = kind_of(map.outcome(cell))
+  (map_glyphs(kind, app.experiment().old_grid().is_alive(cell)), kind.style())
 }
 
 fn is_marked(app: App, cell: Cell) -> Bool {

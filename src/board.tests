@@ -184,3 +184,22 @@ test "the legend's samples look like the cells that they explain" {
 
   expect samples == ["··", "██", "##", "▒▒", "@@", ". ", "::"]
 }
+
+fn map_colors() -> List<Color> {
+  Kind.all.map(kind => kind.color) + [cursor_on_empty_color, cursor_on_life_color]
+}
+
+test "the map's five kinds and the cursor differ plainly in color, and still differ with 16" {
+  shades = map_colors().map(shade_of)
+  for i, shade in shades {
+    for other in shades[..i] { expect shade.distance(other) >= plain }
+  }
+
+  expect Set.of(map_colors().map(in_16_colors)).size == 7
+}
+
+test "every character of the map's close-up can be read, with 256 colors or 16" {
+  kind = each(Kind.all)
+  expect shade_of(kind.ink).distance(shade_of(kind.color)) >= plain
+  expect in_16_colors(kind.ink) != in_16_colors(kind.color)
+}

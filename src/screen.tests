@@ -1,6 +1,7 @@
 // Plays the game by its keys, and compares what's on the screen with the plain model.
+import random
 import extra/tui { Color, Frame, Style }
-import ./board { Look }
+import ./board { Kind, Look }
 import ./challenge { Puzzle }
 import ./chart
 import ./grid { Cell, Grid }
@@ -8,6 +9,7 @@ import ./model { Model }
 import ./player { Player, characters }
 import ./preset { Preset }
 import ./rule { Rule }
+import ./trial { Outcome }
 
 table Move    | keys: Str {
   step        | "."
@@ -217,6 +219,90 @@ test "the screen agrees with the model, under any rule and on a grid of any shap
   var player = Player.drawing(grid, chosen)
   player.session.resize(window.size)
   _ = play(edit player, moves)
+}
+
+// Returns the kind that the model gives an outcome, and the line about it.
+fn forecast(model: Model, outcome: Outcome, look_ahead: Int) -> (Kind, Text) {
+  end = model.generation + look_ahead
+  match outcome {
+    :healed(after) => (
+      if after == 1 { :heals_in_one } else { :heals_later },
+      "heals at generation {model.generation + after}",
+    )
+    :apart(1) => (:still_apart, "still apart at generation {end}, 1 cell differs")
+    :apart(cells) => (:still_apart, "still apart at generation {end}, {cells} cells differ")
+    :taken_over(cells) => (:taken_over, "taken over at generation {end}, {cells} cells differ")
+  }
+}
+
+// Compares a complete map with the model, on a grid that fits the board without being magnified.
+fn expect_map(frame: Frame, model: Model, look_ahead: Int) {
+  (screen, lines) = (characters(frame), frame.text().lines().map(line => line.trim_end()))
+  var kinds = List<Kind>()
+  for y, row in model.old_cells() {
+    for x, is_alive in row {
+      (kind, line) = forecast(model, model.outcome(x, y, look_ahead), look_ahead)
+      kinds.push(kind)
+      is_cursor = (x, y) == (model.x, model.y)
+      if is_cursor { expect lines[frame.rows - 6] == "Flip here: {line}." }
+      if model.is_close_up {
+        (first, second) = (screen[1 + y][2 * x], screen[1 + y][2 * x + 1])
+        glyphs = if is_cursor { "[]" } else { "{kind.glyph}{if is_alive { "█" } else { " " }}" }
+        expect "{first.0}{second.0}" == glyphs and (is_cursor or first.1.background == kind.color)
+      } else {
+        style = screen[1 + y / 2][x].1
+        cursor_color: Color = if is_alive { :numbered(46) } else { :numbered(213) }
+        expect (if y % 2 == 0 { style.color } else { style.background })
+          == if is_cursor { cursor_color } else { kind.color }
+      }
+    }
+  }
+
+  expect lines[8].ends_with("Map: {look_ahead} generations on")
+  for kind in Kind.all {
+    count = kinds.count(other => other == kind)
+    expect lines[9 + Int(kind)].contains("{kind.glyph} {kind.meaning} ")
+    expect lines[9 + Int(kind)].ends_with(" {count}")
+    expect screen[9 + Int(kind)][frame.columns - 24].1.background == kind.color
+  }
+
+  alive = model.old_cells().sum(row => row.count(is_alive => is_alive))
+  expect lines[0].contains("generation {model.generation}   {alive} alive   paused")
+}
+
+// Nine rows are too many to be magnified.
+test "the map agrees with the model, whatever was done before it was opened" (
+  width: SmallSide,
+  seed: u8,
+  preset: Preset,
+  moves: [Move; 4],
+) {
+  set_time_limit(120s)
+  var rng = random.new(seed)
+  grid = Grid.scattered(width, 9, 35, edit rng)
+  var player = Player.drawing(grid, preset.rule)
+  var model = Model { rule: preset.rule, olds: [grid.rows], x: 0, y: 0 }
+  for move in moves {
+    _ = player.press(move.keys)
+    follow(edit model, move)
+  }
+
+  _ = player.press("m")
+  _ = player.finish_map()
+  for move in [Move.zoom, :nudge] {
+    expect_map(player.frame(), model, 100)
+    _ = player.press(move.keys)
+    follow(edit model, move)
+  }
+}
+
+test "a cell that isn't worked out yet is drawn and counted as that, and shows if it's alive" {
+  var player = Player.on(["....", ".#..", "....", "....", "....", "....", "....", "....", "...."])
+  expect player.press("m").contains("? not worked out      36")
+  expect characters(player.frame())[1][1].1.color == Kind.unknown.color
+  screen = player.press("z")
+  expect screen.lines()[2].starts_with("? ?█? ? ") and screen.contains("█ alive")
+  expect screen.contains("Cursor 0,0: empty")
 }
 
 // Returns the title's count of live cells, and the rows of the board and the sidebar.

@@ -2,7 +2,8 @@
 import extra/term_ui as ui
 import extra/tui { Run, Style }
 import ./app { App, Lens }
-import ./board { Look, Mark }
+import ./board { Kind, Look, Mark, kind_of }
+import ./flip_map { FlipMap }
 import ./preset { Preset }
 import ./round { Round }
 import ./rule { Part }
@@ -83,12 +84,31 @@ fn rule_line(notation: Str) {
 }
 
 fn legend(app: App) {
+  if app.map() is some(map) { return map_legend(map, app.is_close_up) }
+
   ui.label("Showing {describe(app.lens)}")
   if app.lens is not :both { return }
   if app.aiming_round() is not none { return aiming_legend() }
   for look in [Look.alive, :only_new, :only_old] { look_row(look) }
   if app.round is not none { patch_row() }
   look_row(:in_reach)
+}
+
+// This leaves just enough room for the cursor's line, at 80 by 24.
+fn map_legend(map: FlipMap, is_close_up: Bool) {
+  ui.label("Map: {map.look_ahead} generations on")
+  for kind in Kind.all {
+    count = map.outcomes.sum(row => row.count(outcome => kind_of(outcome) == kind))
+    sample = Run { text: kind.glyph, style: kind.style() }
+    number = Run { text: count.with_commas().pad_start(width - 2 - kind.meaning.size) }
+    ui.styled_text([sample, caption(kind.meaning), number], wraps: false)
+  }
+
+  if is_close_up {
+    ui.styled_text([Run { text: board.life_glyph }, caption("alive")], wraps: false)
+  } else {
+    ui.label("z shows the live cells", style: muted)
+  }
 }
 
 fn look_row(look: Look) {

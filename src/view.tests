@@ -397,7 +397,7 @@ test "no words are cut off in a window of 80 by 24, however long the rule is" {
   size = each(1..=17)
   chosen = Rule.of(counts.first_items(size.ceil_div(2)), counts.first_items(size / 2))
   var player = Player.drawing(Player.new().grid(), chosen)
-  for keys in ["", ">f>", "v", "d", "c", "z", "s", "h", ">", "f>", "a>", "?"] {
+  for keys in ["", ">f>", "v", "d", "m", "z", "c", "z", "s", "h", ">", "f>", "a>", "?"] {
     expect not player.press(keys).contains("…")
   }
 
