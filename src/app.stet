@@ -25,6 +25,7 @@ pub type Action =
   | zoom
   | set_up(Setup)
   | open_or_close_map
+  | on_map(MapAction)
   | new_challenge
   | leave_challenge
   | hint
@@ -42,6 +43,9 @@ pub type Setup =
   | toggle(Neighbors)
   | next_preset
 
+// These need the map to be open.
+pub type MapAction = | change_look_ahead
+
 pub type Motion = paused | running | rewinding
 pub type Lens = both | old_only | new_only
 
@@ -50,13 +54,16 @@ const speeds = [2, 5, 10, 20, 40]
 const jump_size = 10
 const density_step = 5
 const first_preset = Preset.life
-const first_look_ahead = 100
+
+// These are in generations, in the order that the player goes through them.
+const look_aheads = [100, 400, 25]
 
 // How many cells times generations the map works through between looks at the keyboard. This takes
 // about 20 ms, which leaves a much slower machine time to answer a key in a quarter of a second.
 const map_work_per_slice = 2_000_000
 
 pub type Gear = Size where it < speeds.size
+type LookAheadChoice = Size where it < look_aheads.size
 
 // Other modules change the game only through `apply`, `tick` and `work_on_map`, so their claims
 // always hold.
@@ -69,6 +76,7 @@ pub type App {
   // Free play's map, which is remembered while it's closed and during a challenge.
   last_map: FlipMap? = none,
   is_map_open: Bool = false,
+  look_ahead: LookAheadChoice = 0,
   pub readonly round: Round? = none,
   pub readonly level: Level,
   pub readonly cursor: Cell,
@@ -244,9 +252,11 @@ pub fn App.apply(edit self, action: Action) {
     :set_up(_) if @round is not none =>
       @notice = "A challenge's cells and rule are fixed. Esc goes back to free play."
     :set_up(setup) => @set_up(setup)
-    :open_or_close_map if @round is not none =>
+    :open_or_close_map | :on_map(_) if @round is not none =>
       @notice = "A map would spoil the challenge. Esc goes back to free play."
     :open_or_close_map => (@is_map_open, @motion) = (not @is_map_open, :paused)
+    :on_map(_) if not @is_map_open => @notice = "Press m to open the map first."
+    :on_map(:change_look_ahead) => @look_ahead = (@look_ahead + 1) % look_aheads.size
     :new_challenge => @new_challenge()
     :leave_challenge => @leave_challenge()
     :hint => @hint()
@@ -261,11 +271,11 @@ fn closes_map(action: Action) -> Bool {
   action is :run_or_pause | :rewind_or_pause | :flip | :change_lens
 }
 
-// Begins the map again, unless it's already about the old history's present.
+// Begins the map again, unless its cells, rule and look-ahead are still the right ones.
 fn App.refresh_map(edit self) {
-  history = @sandbox.original
-  if @last_map is some(map) and map.is_about(history.now.value, history.rule) { return }
-  @last_map = FlipMap.new(history.now, history.rule, first_look_ahead)
+  (history, look_ahead) = (@sandbox.original, look_aheads[@look_ahead])
+  if @last_map is some(map) and map.is_about(history.now.value, history.rule, look_ahead) { return }
+  @last_map = FlipMap.new(history.now, history.rule, look_ahead)
 }
 
 // Call this as often as possible, while the map is on the screen and isn't complete.

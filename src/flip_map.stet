@@ -19,8 +19,8 @@ pub fn FlipMap.new(start: Frozen<Grid>, rule: Rule, look_ahead: LookAhead) -> Fl
   FlipMap { start, rule, look_ahead, outcomes }
 }
 
-pub fn FlipMap.is_about(self, grid: Grid, rule: Rule) -> Bool {
-  @start.value == grid and @rule == rule
+pub fn FlipMap.is_about(self, grid: Grid, rule: Rule, look_ahead: LookAhead) -> Bool {
+  @start.value == grid and @rule == rule and @look_ahead == look_ahead
 }
 
 pub fn FlipMap.outcome(self, cell: Cell) -> Outcome? {

@@ -42,6 +42,7 @@ table plain_action(key: Key) -> Action? {
   :char('d')               => :set_up(:draw)
   :char('p')               => :set_up(:next_preset)
   :char('m')               => :open_or_close_map
+  :char('l')               => :on_map(:change_look_ahead)
   :char('c')               => :new_challenge
   :escape                  => :leave_challenge
   :char('h')               => :hint
@@ -59,7 +60,7 @@ pub const help: List<(Text, Text)> = [
   ("arrows", "aim, and with Shift aim faster"),
   ("f  u", "flip the cell, and undo the flip"),
   ("v  z", "view the old or new history alone, and zoom"),
-  ("m", "open or close the map of every flip"),
+  ("m  l", "map every flip, and change its look-ahead"),
   ("s  [ ]", "scatter again, and more thinly or thickly"),
   ("w  d", "wipe the grid, and draw or erase a cell"),
   ("Tab", "choose birth or survival"),

@@ -42,6 +42,7 @@ test action_of {
   "8"         => :set_up(:toggle(8))
   "p"         => :set_up(:next_preset)
   "m"         => :open_or_close_map
+  "l"         => :on_map(:change_look_ahead)
   "c"         => :new_challenge
   "\x1b"      => :leave_challenge
   "h"         => :hint

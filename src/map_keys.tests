@@ -73,7 +73,35 @@ test "a change of generation, cells or rule keeps the map open, with no outcome 
 
   var player = part_way(setup)
   expect player.press(keys).contains("Flip here: not worked out yet.") and has_no_outcomes(player)
-  expect player.map().is_about(player.grid(), player.app.sandbox.original.rule)
+  expect player.map().is_about(player.grid(), player.app.sandbox.original.rule, 100)
+}
+
+test "l goes through the look-aheads, with no outcome from before" {
+  var player = part_way("")
+  for look_ahead in [400, 25, 100] {
+    expect player.press("l").contains("Map: {look_ahead} generations on")
+      and has_no_outcomes(player)
+    _ = player.wait(25ms)
+  }
+}
+
+test "the look-ahead is kept while the map is closed, and for other cells" {
+  var player = Player.new()
+  expect player.press("mlms>c" + escape + "m").contains("Map: 400 generations on")
+}
+
+test "with the map closed or in a challenge, its keys give a notice and change nothing else" {
+  (setup, key, notice) = if each(false, true) {
+    ("m ", "l", "Press m")
+  } else {
+    ("c ", each("m", "l"), "would spoil")
+  }
+
+  var player = part_way(">"), without = part_way(">")
+  (screen, wanted) = (player.press(setup + key).lines(), without.press(setup).lines())
+  expect screen[23].contains(notice) and screen[..23] == wanted[..23]
+  expect player.press(escape + "m") == without.press(escape + "m")
+  expect player.app.sandbox == without.app.sandbox and player.app.map() == without.app.map()
 }
 
 test "a smaller grid gets a map of its own size" {

@@ -276,6 +276,7 @@ test "the map agrees with the model, whatever was done before it was opened" (
   seed: u8,
   preset: Preset,
   moves: [Move; 4],
+  is_short: Bool,
 ) {
   set_time_limit(120s)
   var rng = random.new(seed)
@@ -287,10 +288,10 @@ test "the map agrees with the model, whatever was done before it was opened" (
     follow(edit model, move)
   }
 
-  _ = player.press("m")
+  _ = player.press(if is_short { "mll" } else { "m" })
   _ = player.finish_map()
   for move in [Move.zoom, :nudge] {
-    expect_map(player.frame(), model, 100)
+    expect_map(player.frame(), model, if is_short { 25 } else { 100 })
     _ = player.press(move.keys)
     follow(edit model, move)
   }
