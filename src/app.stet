@@ -5,6 +5,7 @@ import ./experiment { Experiment, is_same_setup }
 import ./flip_map { FlipMap }
 import ./grid { Cell, Grid, Percent, Side }
 import ./preset { Preset }
+import ./ranking
 import ./round { Round }
 import ./rule { Neighbors, Part, Rule }
 
@@ -44,7 +45,7 @@ pub type Setup =
   | next_preset
 
 // These need the map to be open.
-pub type MapAction = | change_look_ahead
+pub type MapAction = change_look_ahead | best | next | slowest_to_heal
 
 pub type Motion = paused | running | rewinding
 pub type Lens = both | old_only | new_only
@@ -255,8 +256,7 @@ pub fn App.apply(edit self, action: Action) {
     :open_or_close_map | :on_map(_) if @round is not none =>
       @notice = "A map would spoil the challenge. Esc goes back to free play."
     :open_or_close_map => (@is_map_open, @motion) = (not @is_map_open, :paused)
-    :on_map(_) if not @is_map_open => @notice = "Press m to open the map first."
-    :on_map(:change_look_ahead) => @look_ahead = (@look_ahead + 1) % look_aheads.size
+    :on_map(wanted) => @use_map(wanted)
     :new_challenge => @new_challenge()
     :leave_challenge => @leave_challenge()
     :hint => @hint()
@@ -269,6 +269,26 @@ pub fn App.apply(edit self, action: Action) {
 
 fn closes_map(action: Action) -> Bool {
   action is :run_or_pause | :rewind_or_pause | :flip | :change_lens
+}
+
+fn App.use_map(edit self, action: MapAction) {
+  map = @map() else {
+    @notice = "Press m to open the map first."
+    return
+  }
+
+  none_ranked = "No cell has been worked out yet."
+  match action {
+    :change_look_ahead => @look_ahead = (@look_ahead + 1) % look_aheads.size
+    :best => @aim_or_say(ranking.best(map), none_ranked)
+    :next => @aim_or_say(ranking.next(map, @cursor), none_ranked)
+    :slowest_to_heal =>
+      @aim_or_say(ranking.slowest_to_heal(map), "No flip that heals has been found.")
+  }
+}
+
+fn App.aim_or_say(edit self, found: Cell?, notice: Str) {
+  if found is some(cell) { @cursor = cell } else { @notice = notice }
 }
 
 // Begins the map again, unless its cells, rule and look-ahead are still the right ones.

@@ -43,6 +43,9 @@ table plain_action(key: Key) -> Action? {
   :char('p')               => :set_up(:next_preset)
   :char('m')               => :open_or_close_map
   :char('l')               => :on_map(:change_look_ahead)
+  :char('b')               => :on_map(:best)
+  :char('n')               => :on_map(:next)
+  :char('t')               => :on_map(:slowest_to_heal)
   :char('c')               => :new_challenge
   :escape                  => :leave_challenge
   :char('h')               => :hint
@@ -61,6 +64,7 @@ pub const help: List<(Text, Text)> = [
   ("f  u", "flip the cell, and undo the flip"),
   ("v  z", "view the old or new history alone, and zoom"),
   ("m  l", "map every flip, and change its look-ahead"),
+  ("b  n  t", "go to its best, next best or slowest to heal"),
   ("s  [ ]", "scatter again, and more thinly or thickly"),
   ("w  d", "wipe the grid, and draw or erase a cell"),
   ("Tab", "choose birth or survival"),

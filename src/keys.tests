@@ -43,6 +43,9 @@ test action_of {
   "p"         => :set_up(:next_preset)
   "m"         => :open_or_close_map
   "l"         => :on_map(:change_look_ahead)
+  "b"         => :on_map(:best)
+  "n"         => :on_map(:next)
+  "t"         => :on_map(:slowest_to_heal)
   "c"         => :new_challenge
   "\x1b"      => :leave_challenge
   "h"         => :hint

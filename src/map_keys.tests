@@ -92,9 +92,9 @@ test "the look-ahead is kept while the map is closed, and for other cells" {
 
 test "with the map closed or in a challenge, its keys give a notice and change nothing else" {
   (setup, key, notice) = if each(false, true) {
-    ("m ", "l", "Press m")
+    ("m ", each("l", "b", "n", "t"), "Press m")
   } else {
-    ("c ", each("m", "l"), "would spoil")
+    ("c ", each("m", "l", "b", "n", "t"), "would spoil")
   }
 
   var player = part_way(">"), without = part_way(">")
@@ -102,6 +102,20 @@ test "with the map closed or in a challenge, its keys give a notice and change n
   expect screen[23].contains(notice) and screen[..23] == wanted[..23]
   expect player.press(escape + "m") == without.press(escape + "m")
   expect player.app.sandbox == without.app.sandbox and player.app.map() == without.app.map()
+}
+
+test "with nothing worked out, b, n and t give a notice, which stays as the map fills in" {
+  var player = Player.new()
+  screen = player.press("m" + each("b", "n", "t"))
+  notice = player.app.notice else panic("no notice")
+  expect screen.contains(notice) and screen.contains("Cursor 27,16")
+  expect player.wait(25ms).contains(notice)
+}
+
+test "the list of keys has the map's, and fits" {
+  var player = Player.new()
+  screen = player.press("m?")
+  expect screen.contains("m  l ") and screen.contains("b  n  t ") and screen.contains("other key")
 }
 
 test "a smaller grid gets a map of its own size" {

@@ -91,7 +91,9 @@ fn differences(experiment: Experiment) {
 
 fn footer(app: App) {
   if app.notice is some(notice) { return ui.label(notice, style: Style { color: :yellow }) }
-  hints = if app.round is none {
+  hints = if app.map() is not none {
+    "m close map  l look-ahead  b best  n next  t slowest  f flip  ? keys  q quit"
+  } else if app.round is none {
     "Space run  r rewind  ,. step  f flip  m map  z zoom  c challenge  ? keys  q quit"
   } else {
     "f flip  , . step  h hint  a answer  c next  Esc free play  ? keys  q quit"

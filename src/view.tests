@@ -469,7 +469,7 @@ test "Tab goes from birth to survival and back" {
   expect player.press("\t\t1").contains("> birth    ·1·3·····")
 }
 
-const all_keys = " r.,><g-+fuvzmls[]wdp\t0238cha?\x1b"
+const all_keys = " r.,><g-+fuvzmlbnts[]wdp\t0238cha?\x1b"
 
 test "no keys leave the cursor off the grid, as time passes and the window changes" (
   choices: [u8; 24],
