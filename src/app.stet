@@ -60,8 +60,8 @@ const first_preset = Preset.life
 const look_aheads = [100, 400, 25]
 
 // How many cells times generations the map works through between looks at the keyboard. This takes
-// about 20 ms, which leaves a much slower machine time to answer a key in a quarter of a second.
-const map_work_per_slice = 2_000_000
+// about 10 ms, which leaves a much slower machine time to answer a key in a quarter of a second.
+const map_work_per_slice = 1_000_000
 
 pub type Gear = Size where it < speeds.size
 type LookAheadChoice = Size where it < look_aheads.size

@@ -48,7 +48,7 @@ test "the slowest flip heals when the map said, and the map is still there after
 }
 
 test "a longer and a shorter look-ahead" {
-  set_time_limit(120s)
+  set_time_limit(300s)
   var player = with_map(to_generation_100)
   _ = player.press("l")
   expect counts(player.finish_map()) == "1,100 54 27 547 0"
@@ -70,7 +70,7 @@ test "the map ignores a flip, and keeps it" {
 }
 
 test "a block, in Life and then with birth on one neighbor" {
-  set_time_limit(120s)
+  set_time_limit(300s)
   var player = with_map("wd{right}d{down}d{left}d")
   expect counts(player.press("")) == "1,700 0 28 0 0"
   player.expect_at("", "27,17", "heals at generation 1")
