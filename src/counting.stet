@@ -22,7 +22,7 @@ spec fn is_apart(fork: Fork, age: Int, x: Int, y: Int) -> Bool {
     != lives(fork.start, fork.rule, fork.generation + age, x, y)
 }
 
-spec fn apart_in_row(fork: Fork, age: Int, y: Int) -> Int {
+pub spec fn apart_in_row(fork: Fork, age: Int, y: Int) -> Int {
   range_list(0, fork.start.width).count(x => is_apart(fork, age, x, y))
 }
 

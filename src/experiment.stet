@@ -28,7 +28,7 @@ spec fn agree(start: Grid, rule: Rule, generation: Int, flipped: Grid, age: Int)
   }
 }
 
-spec fn fork_of(original: History, change: Change) -> Fork {
+pub spec fn fork_of(original: History, change: Change) -> Fork {
   Fork {
     start: original.start.value,
     rule: original.rule,

@@ -27,7 +27,7 @@ spec fn differ_in_row(a: Grid, b: Grid, region: Int, y: Int, length: Int) -> Boo
 }
 
 // The number of regions that hold a difference.
-spec fn spread(a: Grid, b: Grid) -> Int {
+pub spec fn spread(a: Grid, b: Grid) -> Int {
   range_list(0, 16)
     .count(region => any y in 0..a.height { differ_in_row(a, b, region, y, a.width) })
 }
