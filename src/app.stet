@@ -96,7 +96,7 @@ pub type App {
 }
 
 pub fn App.new(seed: Int, room: (Side, Side), level: Level = 1) -> App {
-  claim has_cursor_on_grid(result)
+  claim has_cursor_on_grid(result) and has_current_map(result)
 
   var rng = random.new(seed)
   grid = Grid.scattered(room.0, room.1, first_preset.density, edit rng)
@@ -145,6 +145,17 @@ spec fn has_cursor_on_grid(app: App) -> Bool {
   }
 }
 
+// An open map is about the old history's present, and time stands still while it's on the screen.
+spec fn has_current_map(app: App) -> Bool {
+  if app.is_map_open {
+    app.last_map is some(map)
+      and map.start.value == app.sandbox.original.now.value
+      and map.rule == app.sandbox.original.rule
+      and map.look_ahead == look_aheads[app.look_ahead]
+      and (app.round is not none or app.motion is :paused)
+  }
+}
+
 // The level of the next challenge to be started.
 spec fn App.next_level(self) -> Int {
   if @round is some(round) { round.next_level() } else { @level }
@@ -155,7 +166,9 @@ spec fn App.free_play_settings(self) -> (Gear, Lens) {
 }
 
 pub fn App.apply(edit self, action: Action) {
-  claim if has_cursor_on_grid(old self) { has_cursor_on_grid(self) }
+  // App.new makes both of these true, and every change keeps them so.
+  claim if has_current_map(old self) { has_current_map(self) }
+  claim if has_cursor_on_grid(old self) and has_current_map(old self) { has_cursor_on_grid(self) }
 
   // Free play is kept as it was during a challenge, and on the way in and out.
   claim if old @round is not none or @round is not none { @sandbox == old @sandbox }
@@ -169,6 +182,26 @@ pub fn App.apply(edit self, action: Action) {
   claim if old @round is not none or @round is not none {
     @free_play_settings() == (old self).free_play_settings()
   }
+
+  // So does its map.
+  claim if (old @round is not none or @round is not none) and has_current_map(old self) {
+    @last_map == old @last_map
+      and @is_map_open == old @is_map_open
+      and @look_ahead == old @look_ahead
+  }
+
+  // Looking at the map changes neither history, nor the flip, nor the generation.
+  claim if action is :open_or_close_map | :on_map(_) {
+    @sandbox == old @sandbox and @round == old @round and @lens == old @lens
+  }
+
+  // The last map is only dropped for one of other cells, another rule or another look-ahead.
+  claim if old @last_map is some(before) {
+    @last_map is some(map)
+      and (map == before or not map.is_about(before.start.value, before.rule, before.look_ahead))
+  }
+
+  claim if not @is_map_open { @last_map == old @last_map }
 
   // Only setting up changes the old history, and only that, a flip or an undo changes the new one.
   claim if action is not :set_up(_) { @sandbox.original.start == (old @sandbox).original.start }
@@ -300,6 +333,10 @@ fn App.refresh_map(edit self) {
 
 // Call this as often as possible, while the map is on the screen and isn't complete.
 pub fn App.work_on_map(edit self) {
+  claim identical(self, App { ..old self, last_map: @last_map })
+  claim if has_current_map(old self) { has_current_map(self) }
+  claim if (old self).map() is none { @last_map == old @last_map }
+
   if @map() is none { return }
   edit map = @last_map else return
   grid = map.start.value
@@ -314,6 +351,9 @@ pub fn App.speed(self) -> Int {
 // Call this `speed` times a second.
 pub fn App.tick(edit self) {
   claim if has_cursor_on_grid(old self) { has_cursor_on_grid(self) }
+  claim if has_current_map(old self) { has_current_map(self) }
+  claim @last_map == old @last_map and @is_map_open == old @is_map_open
+  claim @look_ahead == old @look_ahead
   claim is_same_setup(@sandbox, old @sandbox)
   claim if @round is not none { @sandbox == old @sandbox }
   claim @free_play_settings() == (old self).free_play_settings()

@@ -296,3 +296,15 @@ pub proof fn marks_show_the_square(app: App, round: Round, cell: Cell, mark: Mar
       and puzzle.marks(cell) == (mark is :alive_in_patch | :empty_in_patch)
   }
 }
+
+// On the map, a cell's characters alone tell its kind and whether it's alive in the old history.
+// Only the cursor may cover them.
+pub proof fn map_tiles_hide_nothing(app: App, map: FlipMap, a: Cell, b: Cell) {
+  require app.map() == map, a != app.cursor, b != app.cursor
+  require map.start.value.has(a), map.start.value.has(b)
+  require app.sandbox.old_grid().has(a), app.sandbox.old_grid().has(b)
+  claim if close_up_tile(app, a).0 == close_up_tile(app, b).0 {
+    kind_of(map.outcome(a)) == kind_of(map.outcome(b))
+      and app.sandbox.old_grid().is_alive(a) == app.sandbox.old_grid().is_alive(b)
+  }
+}
