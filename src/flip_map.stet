@@ -70,8 +70,6 @@ pub fn FlipMap.work(edit self, cursor: Cell, steps: Size) {
   claim keeps_outcomes(old self, self)
 
   for _ in 0..steps {
-    invariant keeps_outcomes(old self, self)
-
     if edit @trial is some(trial) {
       outcome = trial.advance() else continue
       @outcomes[trial.cell.y][trial.cell.x] = outcome
@@ -89,15 +87,7 @@ fn FlipMap.nearest_unknown(self, cursor: Cell) -> Cell? {
 
   var nearest: Cell? = none, least = Int.max_value()
   for y, row in @outcomes {
-    invariant if nearest is some(cell) {
-      @start.value.has(cell) and @outcomes[cell.y][cell.x] is none
-    }
-
     for x, outcome in row {
-      invariant if nearest is some(cell) {
-        @start.value.has(cell) and @outcomes[cell.y][cell.x] is none
-      }
-
       if outcome is not none { continue }
       distance = @start.value.distance(cursor, Cell { x, y })
       if distance < least { (nearest, least) = (Cell { x, y }, distance) }
@@ -117,6 +107,4 @@ pub proof fn tells_the_truth(map: FlipMap, cell: Cell, outcome: Outcome, game: E
     :apart(cells) => judge(game) is some(:apart(_)) and game.change?.counts.last() == cells
     :taken_over(cells) => judge(game) == :taken_over and game.change?.counts.last() == cells
   }
-
-  prove has_come_to(game, outcome)
 }

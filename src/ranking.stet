@@ -58,14 +58,8 @@ fn best_where(map: FlipMap, is_wanted: fn(Cell, Outcome) -> Bool) -> Cell? {
   var found: (Cell, Outcome)? = none
   for y, row in map.outcomes {
     invariant if found is some((cell, outcome)) { known_at(map, cell) == outcome }
-    invariant is_first(
-      map,
-      found?.0,
-      cell => cell.y < y and known_at(map, cell) is some(outcome) and is_wanted(cell, outcome),
-    )
 
     for x, known in row {
-      invariant if found is some((cell, outcome)) { known_at(map, cell) == outcome }
       invariant is_first(
         map,
         found?.0,

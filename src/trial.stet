@@ -55,7 +55,6 @@ pub fn Trial.advance(edit self) -> Outcome? {
     :taken_over => :taken_over(differing)
   }
 
-  prove has_come_to(@experiment, outcome)
   prove every game: Experiment {
     if is_run_of(game, original.start.value, original.rule, @cell, @look_ahead) {
       has_come_to(game, outcome)
