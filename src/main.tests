@@ -79,3 +79,14 @@ test "marked and unmarked cells of each kind have their own characters, with col
   expect cells.map(((x, y)) => "{rows[y][2 * x]}{rows[y][2 * x + 1]}")
     == ["▒▒", "██", ". ", "  ", "@@", "##", "::", "··"]
 }
+
+test "without color, the map's characters show each cell's kind and whether it's alive" {
+  run_as_written()
+  Env.arguments = ["--seed", "3"]
+  Env.vars["NO_COLOR"] = "1"
+
+  // This draws two cells side by side, and moves the cursor out of their way.
+  screen = screen_after("wd\x1b[Cd\x1b[1;2Cm")
+  expect screen.contains("Map: 100 generations on") and screen.contains("not worked out       0")
+  expect screen.contains(". o + + o . ") and screen.contains(". + .█.█+ . ")
+}
