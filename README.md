@@ -11,6 +11,14 @@ It's best in a window of at least 80 by 24, with 256 colors. Nothing is saved.
 ## Playing
 Press Space to run, `r` to rewind, the arrows to aim and `f` to flip. Orange cells are alive only in the new history, blue ones only in the old, and gray ones in both. The shaded square is as far as a difference could have traveled. The cursor is green on a live cell and pink on an empty one, or `[]` when zoomed in.
 
+Press `m` for a map of what flipping each cell would come to, 100 generations later. It fills in around the cursor, in a second or two at 80 by 24 and in some minutes at 200 by 60. The line below the board is about the cursor's cell.
+
+| | Heals in one | Heals later | Still apart | Taken over | Not worked out |
+|-|-|-|-|-|-|
+| Color | black | blue | orange | red | gray |
+| Zoomed in, empty | `.` | `o` | `+` | `X` | `?` |
+| Zoomed in, alive | `.█` | `o█` | `+█` | `X█` | `?█` |
+
 Press `c` for a challenge under the current rule: find one flip, at generation 0, that leaves the purple patch alive or empty at a given generation. Each one that you solve makes the next look further ahead, up to 12 generations.
 
 While you aim, a green square marks where to look, and a hint makes it 5 by 5. Each kind of cell has its own characters, so the board can be read without color:
@@ -31,6 +39,8 @@ A cell that's alive only in the new history is `++`, or `#+` in the patch. One t
 | Arrows | Aim, and with Shift aim faster |
 | `f` or Enter, `u` | Flip the cell, and undo the flip |
 | `v`, `z` | View the old or the new history alone, and zoom |
+| `m`, `l` | Open or close the map, and look ahead by 100, 400 or 25 generations |
+| `b`, `n`, `t` | Go to the map's best flip, the next best, and the slowest to heal |
 | `s`, `[` `]` | Scatter again, and more thinly or thickly |
 | `w`, `d` | Wipe the grid, and draw or erase a cell |
 | Tab, `0` to `8` | Choose birth or survival, and turn a number of neighbors on or off |
@@ -50,6 +60,13 @@ These hold for every grid, rule and flip.
 - The count that's kept for each generation is exactly the number of cells that differed.
 - A change is judged healed exactly when the two grids are identical, and its healing is dated to the first generation in which they were. It's judged to have taken over exactly while at least 12 of the 16 regions hold a difference, and otherwise the number of regions is right. The word "Healed" is chosen exactly when it has healed. The rest of a verdict's wording is only tested.
 
+**The map**
+- An outcome on the map is the verdict of any game that flips that cell and runs that far, with the same generation of healing or the same count of cells. Further work never changes it. That the map gets completed, and in what order, is only tested.
+- After every action, an open map is about the old history's present cells and its rule, and the game is paused while it's on the screen.
+- Opening it, closing it, working on it, changing its look-ahead and going to a ranked flip change neither history, nor the flip.
+- The last map is kept until one is needed for other cells, another rule or another look-ahead.
+- The best flip, the next one and the slowest to heal are found by the ranking: most cells differing, then latest to heal, then reading order. That the cursor goes there is only tested.
+
 **Challenges**
 - Every challenge has a flip that solves it, and isn't solved by doing nothing. That holds because both cases are run whenever a challenge is made, and one that fails is thrown away. That one is found at all is only tested.
 - A challenge is 27 by 16, has the rule of free play, and has the deadline for its level.
@@ -62,19 +79,22 @@ These hold for every grid, rule and flip.
 - A tick moves time by one generation, forward while running and back while rewinding, and stops at the start or a deadline. It doesn't move while paused.
 - A flip is made at the cursor: in the present in free play, and at generation 0 in a challenge. An undo removes it.
 - In free play, only a digit or a preset changes the rule, only setting up changes the start, and only setting up, a flip or an undo changes the flip. A digit changes one neighbor count, and runs the same start again.
-- Free play's histories, zoom and density are kept as they were during a challenge.
+- Free play's histories, zoom, density, speed, choice of history and map are the same after a challenge as before it.
 
 **The board and the chart.** These stop short of the screen. That every cell and bar is drawn, and how it looks, is only tested.
-- The look that's chosen for a cell tells which of the histories on show it's alive in. When the grid fits the window, each character that the overview draws has the colors of the two cells in its place, or the cursor's.
+- With the map closed, the look that's chosen for a cell tells which of the histories on show it's alive in. When the grid fits the window, each character that the overview draws has the colors of the two cells in its place, or the cursor's.
 - The rows and columns that are chosen for a board that scrolls skip none, and include the cursor's.
 - While you aim with both histories showing, the characters chosen for a cell are a mark exactly when it's in the square, and they tell whether it's alive and whether it's in the patch. That leaves out the cursor's cell and the one that you flipped.
 - At any generation of a challenge with both histories showing, the characters chosen for a cell tell which histories it's alive in, and whether it's in the patch. That leaves out a cell that the cursor covers.
+- On the map, the color that's chosen for a cell is its kind's, and its characters tell its kind and whether it's alive. That leaves out the cursor's cell. Which kind an outcome belongs to is only tested.
 - The value of each of the chart's bars is one of the counts, so none is zero unless the grids have been identical. Which count it is when a bar covers several generations is only tested.
 
 ## What's only tested
 - The screen of free play: the board, the title, the verdict and the chart are compared with a plain model after each move. That's done on the grid that the game opens on, and on grids of up to 9 by 9 under random rules, in the overview and the close-up, scrolled and magnified.
 - A challenge's board and verdict are compared with the same model, for a row of flips in each of four challenges. The marks are read from the screen at levels 1 to 11, and in random challenges.
-- That the colors can be told apart, and that the cells have the hues that are named above, on a terminal with 256 colors. With 16, only that they stay different is tested, and the shade of a flip's reach shows only when zoomed in. With none, the characters are tested.
+- The map's board, legend and line are compared with the same model on small grids, and with known answers at 80 by 24. Which keys close it, its notices and its three look-aheads are tested too.
+- The built program is timed: a whole map at 80 by 24, and the average key while a map fills in at 200 by 60.
+- That the colors can be told apart, and that the cells have the hues that are named above, on a terminal with 256 colors. The map's hues aren't tested, only that they differ. With 16, only that they stay different is tested, and the shade of a flip's reach shows only when zoomed in. With none, the characters are tested.
 - What each key does beyond the above, such as how far it moves in time, the speeds, the presets and the size of a new grid.
 - That a challenge is found for each well-known rule, which goal it has, and how many flips solve it.
 - The shade of a flip's reach, the heights of the chart's bars, the timeline and the legend.
