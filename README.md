@@ -63,7 +63,7 @@ These hold for every grid, rule and flip.
 **The map**
 - An outcome on the map is the verdict of any game that flips that cell and runs that far, with the same generation of healing or the same count of cells. Further work never changes it. That the map gets completed, and in what order, is only tested.
 - After every action, an open map is about the old history's present cells and its rule, and the game is paused while it's on the screen.
-- Opening it, closing it, working on it, changing its look-ahead and going to a ranked flip change neither history, nor the flip.
+- Opening or closing it with `m`, working on it, changing its look-ahead and going to a ranked flip change neither history, nor the flip.
 - The last map is kept until one is needed for other cells, another rule or another look-ahead.
 - The best flip, the next one and the slowest to heal are found by the ranking: most cells differing, then latest to heal, then reading order. That the cursor goes there is only tested.
 
