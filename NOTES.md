@@ -2,8 +2,8 @@
 
 ## Open questions
 The spec doesn't settle these. Each says what's built, and what could be instead.
-1. Should the chart be hidden while the map is open? It still shows my own flip, as the timeline does, though the line above it is about the cursor's cell.
-2. Should the cursor show its cell's kind in the map's close-up? It covers the cell with `[]`, as it does everywhere, and the verdict's line and the cursor's line tell the kind and whether it's alive.
+1. Where should the second hint be when no flip in the first hint's middle nine cells works? That's so in about a third of first challenges in Life, such as with `--seed 3`, and dropping the outer ring would then break rule 8. Just then, the second hint is a 3 by 3 corner of the first that holds the answer. To have it always in the middle, either the first hint or rule 8 would have to change.
+2. Should `a` choose a flip inside the second hint? It shows the flip that the challenge was made from, whatever hints were given. That can be in the dropped ring, when another flip works in the middle, as with `--seed 24`.
 
 ## Rules that must always hold
 1. Every cell is born, survives or dies by the rule that I chose, and the grid wraps at all four edges.
@@ -18,6 +18,8 @@ The spec doesn't settle these. Each says what's built, and what could be instead
 10. What the map says of a cell is exactly what I see if I flip that cell and run that far. It never guesses.
 11. Looking at the map changes neither history, nor my flip.
 12. A challenge leaves free play as it was, apart from pausing it and moving the cursor.
+13. The second hint is a square of 3 by 3 within the first, and never moves once it's shown.
+14. Asking for hints never changes a challenge's cells, patch, goal or deadline, and never costs me a level.
 
 ## Other rules
 - A scatter or a wipe makes a grid that fits the window, and is at least 16 by 16. A resize keeps the grid, and a board that's too small for it scrolls with the cursor.
@@ -36,14 +38,16 @@ The spec doesn't settle these. Each says what's built, and what could be instead
 - A patch is alive if at least one of its cells is.
 - A challenge's flip is made at generation 0.
 - Any flip that works solves a challenge, and there's no limit on tries. Solving it raises the level, even after a hint, but not after the answer was shown, when any flip that works is called "Answer". The level never falls, even under a new rule.
-- The "where to look" square is every cell near enough to affect the patch by the deadline. A hint replaces it with a square of 5 by 5, and asking again gives the same one. Both wrap at the edges. Asking for a hint drops the flip, and goes back to generation 0.
+- The "where to look" square is every cell near enough to affect the patch by the deadline. A hint replaces it with a square of 5 by 5, and a second hint with one of 3 by 3, which any later `h` shows again. All three wrap at the edges. A hint stays for the rest of its challenge, and each new challenge begins with none.
+- The second hint drops the first's outer ring, if any flip in the nine cells that are left works. Otherwise it's a corner of the first that holds the answer. It uses no random numbers, so it doesn't change the challenges that follow.
+- Asking for any hint drops the flip, goes back to generation 0 and shows both histories. The cursor stays where it is, and it doesn't count as a try.
 - If no challenge is found for a rule, the game says so and changes nothing. A challenge is always shown close up.
 - A challenge starts at half of free play's speed, and the next one keeps the speed of the last. Esc brings back free play's speed, its choice of history and its map, which isn't worked on meanwhile. Challenges and scatters draw on the same random numbers.
 - Leaving a challenge puts the cursor on free play's flip, or else in the middle.
 - Without color, the game starts zoomed in, where each kind of cell has its own glyph.
 
 ## The map's rules
-- Opening the map pauses. It's about flipping each cell alone, in the old history at the generation on show. It ignores my flip, and the live cells, the title's count and the cursor are the old history's.
+- Opening the map pauses. It's about flipping each cell alone, in the old history at the generation on show. It ignores my flip, and the live cells, the title's count and the cursor are the old history's. The chart keeps showing my own flip.
 - An outcome is the verdict at the end of the look-ahead, so a change that heals in that very generation has healed. The look-ahead goes from 100 to 400 to 25, and is kept while the map is closed.
 - The cells that are worked out are ranked by most cells differing at the end, then latest to heal, then reading order. `n` goes to the best from the last, or from a cell that isn't worked out. `t` counts a cell that heals in one generation too. With nowhere to go, `b`, `n` and `t` give a notice.
 - The map fills in only while it's open, nearest the cursor first, by king's moves that may cross the edges. A cell that has been begun is finished before the work follows the cursor.
@@ -51,4 +55,4 @@ The spec doesn't settle these. Each says what's built, and what could be instead
 - Only the last map is remembered. It goes on from where it was whenever the cells, the rule and the look-ahead are the same, even at another generation.
 - Space, `r`, `f`, Enter and `v` close the map, and then do what they usually do. Other keys keep it open, and it's at once about what's on show. `u` still undoes my flip, and `g` still goes back to it.
 - With the map closed, `l`, `b`, `n` and `t` only give a notice. In a challenge, so does `m`.
-- The legend fits at 80 by 24. The overview has one color for each kind of cell, alive or not, and those and the cursor's differ even with 16 colors. In the close-up, a cell's characters alone tell its kind and whether it's alive.
+- The legend fits at 80 by 24. The overview has one color for each kind of cell, alive or not, and those and the cursor's differ even with 16 colors. In the close-up, a cell's characters alone tell its kind and whether it's alive, except that the cursor covers its cell.
