@@ -67,6 +67,19 @@ fn Puzzle.run_from(self, first: Grid) -> Bool {
   @is_met_by(first.after(@rule, @deadline))
 }
 
+// Whether any flip within `reach` of `middle` solves the puzzle. It runs them to find out.
+pub fn Puzzle.can_be_solved_near(self, middle: Cell, reach: Size) -> Bool {
+  start = @start.value
+  for y in 0..start.height {
+    for x in 0..start.width {
+      flip = Cell { x, y }
+      if start.distance(middle, flip) <= reach and @run_from(start.flipped(flip)) { return true }
+    }
+  }
+
+  false
+}
+
 // The only way to make a Challenge. It runs the flip, so the search below needn't be trusted.
 fn Challenge.verified(take puzzle: Puzzle, solution: Cell, solution_count: Size) -> Challenge? {
   claim if result is some(made) { made.puzzle == puzzle }

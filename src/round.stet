@@ -8,6 +8,7 @@ import ./light_cone { far_cells_agree, is_within }
 
 // A hint is a square that reaches this far from its middle.
 const hint_reach = 2
+const closer_hint_reach = 1
 
 pub type Round {
   pub readonly attempt: Attempt,
@@ -15,7 +16,9 @@ pub type Round {
   pub readonly tries: Size = 0,
   pub readonly saw_answer: Bool = false,
   is_won: Bool = false,
+  // The middles of the first hint and of the second.
   hint: Cell? = none,
+  closer_hint: Cell? = none,
 }
   claim if @hint is some(middle) {
     grid = @attempt.challenge.puzzle.start.value
@@ -57,9 +60,27 @@ pub fn Round.try_flip(edit self, cell: Cell) {
 pub fn Round.undo_flip(edit self) { @attempt.undo_flip() }
 
 pub fn Round.give_hint(edit self, edit rng: Rng) {
-  if @hint is not none { return }
+  if @closer_hint is not none { return }
+  if @hint is some(middle) {
+    @closer_hint = narrow(@attempt.challenge, middle)
+    return
+  }
+
   (right, down) = (rng.between(-hint_reach, hint_reach), rng.between(-hint_reach, hint_reach))
   @hint = @attempt.experiment.old_grid().moved(@attempt.challenge.solution, right, down)
+}
+
+// Returns the middle of the second hint, given the first's. It only differs if dropping the outer
+// ring would leave no flip that works.
+fn narrow(played: Challenge, middle: Cell) -> Cell {
+  if played.puzzle.can_be_solved_near(middle, closer_hint_reach) { return middle }
+
+  // It's always a corner. If a side were taken whenever it would do, a corner would give the answer
+  // away.
+  grid = played.puzzle.start.value
+  corners =
+    [(-1, -1), (1, -1), (-1, 1), (1, 1)].map(((right, down)) => grid.moved(middle, right, down))
+  corners.min_by(corner => grid.distance(corner, played.solution)) else panic("there are four")
 }
 
 pub fn Round.show_answer(edit self) {
@@ -84,11 +105,13 @@ spec fn can_reach_patch(puzzle: Puzzle, cell: Cell) -> Bool {
   }
 }
 
-// Whether this cell is in the hint or, without one, is near enough to affect the patch in time.
+// Whether this cell is in the latest hint or, without one, could affect the patch in time.
 pub fn Round.is_worth_trying(self, cell: Cell) -> Bool {
   require @attempt.challenge.puzzle.start.value.has(cell)
   claim result
-    == if @hint is some(middle) {
+    == if @closer_hint is some(middle) {
+      is_within(@attempt.challenge.puzzle.start.value, middle, 1, cell.x, cell.y)
+    } else if @hint is some(middle) {
       is_within(@attempt.challenge.puzzle.start.value, middle, 2, cell.x, cell.y)
     } else {
       can_reach_patch(@attempt.challenge.puzzle, cell)
@@ -96,6 +119,7 @@ pub fn Round.is_worth_trying(self, cell: Cell) -> Bool {
 
   puzzle = @attempt.challenge.puzzle
   grid = puzzle.start.value
+  if @closer_hint is some(middle) { return grid.distance(middle, cell) <= closer_hint_reach }
   if @hint is some(middle) { return grid.distance(middle, cell) <= hint_reach }
 
   half = challenge.patch_side / 2

@@ -267,12 +267,32 @@ test "a cell that's flipped to death in the patch isn't drawn like one outside i
 
 test "a hint stays as it is, and is only marked at generation 0" {
   var player = Player.new(seed: 24)
-  screen = player.press("ch")
-  expect player.marked() == square(3, 11, 5)
-  expect player.press("h") == screen
+  (keys, hint) = each(("ch", square(3, 11, 5)), ("chh", square(4, 12, 3)))
+  _ = player.press(keys)
+  expect player.marked() == hint
   expect not player.press(".").contains("where to look") and player.marked().is_empty()
   _ = player.press(",")
-  expect player.marked() == square(3, 11, 5)
+  expect player.marked() == hint
+}
+
+test "a second hint drops the first's outer ring, and later ones change nothing" {
+  var player = Player.new(seed: 16)
+  _ = player.press("ch")
+  expect player.marked() == square(15, 7, 5)
+  screen = player.press("h")
+  expect player.marked() == square(16, 8, 3)
+  expect screen.contains("Cursor 14,9:") and screen.contains("6 flips work. Tries: 0")
+  for _ in 0..2 { expect player.press("h") == screen }
+}
+
+test "a second hint is a corner of the first, if no flip in the middle works" {
+  var player = Player.new(seed: 3)
+  _ = player.press("ch" + out_of_the_way)
+  expect player.marked() == square(10, 0, 5)
+  for cell in square(11, 1, 3) { expect player.try_flip(cell).contains("Missed") }
+  _ = player.press("h" + out_of_the_way)
+  expect player.marked() == square(10, 2, 3)
+  expect player.try_flip(Cell { x: 10, y: 4 }).contains("Solved")
 }
 
 test "the legend explains each mark, and leaves room for the cursor's line" {
