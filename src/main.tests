@@ -80,6 +80,23 @@ test "marked and unmarked cells of each kind have their own characters, with col
     == ["▒▒", "██", ". ", "  ", "@@", "##", "::", "··"]
 }
 
+test "without color, a second hint has the same marks as the first" {
+  run_as_written()
+  Env.arguments = ["--seed", "40"]
+  Env.vars["NO_COLOR"] = "1"
+
+  var player = Player.new(seed: 40)
+  _ = player.press("c")
+  to_top_left = "\x1b[D".repeat(player.app.cursor.x) + "\x1b[A".repeat(player.app.cursor.y)
+  screen = screen_after("chh" + to_top_left)
+  expect screen.contains("Cursor 0,0:")
+
+  // These are columns 12 to 15 of rows 0 to 3.
+  rows =
+    screen.lines()[1..5].map(line => line.pad_end(80).char_list()[24..32].map(c => "{c}").join(""))
+  expect rows == ["▒▒▒▒▒▒  ", "▒▒▒▒@@··", ". . ::··", "    ····"]
+}
+
 test "without color, the map's characters show each cell's kind and whether it's alive" {
   run_as_written()
   Env.arguments = ["--seed", "3"]

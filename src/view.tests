@@ -295,6 +295,45 @@ test "a second hint is a corner of the first, if no flip in the middle works" {
   expect player.try_flip(Cell { x: 10, y: 4 }).contains("Solved")
 }
 
+test "after a second hint, any flip that works earns the level, marked or not" {
+  var player = Player.new(seed: 16)
+  _ = player.press("chhhh")
+  expect player.try_flip(Cell { x: each(17, 15), y: 9 })
+    .contains("Solved: the patch is empty at generation 2. Press c for another.")
+  expect player.press("c").contains("Challenge 2")
+}
+
+test "a second hint drops a missed flip, and stays until the next challenge" {
+  var player = Player.new(seed: 24)
+  _ = player.press("ch")
+  expect player.try_flip(Cell { x: 4, y: 12 }).contains("Missed")
+  screen = player.press("vh")
+  expect screen.contains("generation 0 ") and screen.contains("paused")
+  expect screen.contains("Showing both histories") and player.app.experiment().change is none
+  expect screen.contains("Cursor 4,12:") and screen.contains("Tries: 1")
+
+  // The cursor covers its mark.
+  expect player.marked() == square(4, 12, 3).difference(Set.of([player.app.cursor]))
+  expect player.try_flip(Cell { x: 4, y: 12 }).contains("Missed")
+  _ = player.press("u\x1b[D")
+  expect player.marked() == square(4, 12, 3)
+
+  expect player.try_flip(Cell { x: 6, y: 13 }).contains("Solved")
+  expect player.press("c" + out_of_the_way).contains("Challenge 2")
+  expect player.marked() == square(7, 5, 9)
+  _ = player.press("h")
+  expect player.marked() == square(10, 6, 5)
+  _ = player.press("h")
+  expect player.marked() == square(11, 7, 3)
+}
+
+test "a second hint wraps at the edge" {
+  var player = Player.new(seed: 3)
+  expect player.press("ppp").contains("Amoeba")
+  _ = player.press("chh" + out_of_the_way)
+  expect player.marked() == square(18, 14, 3)
+}
+
 test "the legend explains each mark, and leaves room for the cursor's line" {
   var player = Player.new()
   screen = player.press("c")

@@ -13,6 +13,8 @@ const steps: List<(Text, Text)> = [
   ("ml", "Map: 400 generations on"),
   ("", " at generation "),
   ("c", "Challenge 1"),
+  ("hv", "Showing the old history"),
+  ("h", "Marks of where to look"),
   ("a", "Answer: the patch is"),
 ]
 
