@@ -1,3 +1,4 @@
+import ./preset { Preset }
 import ./rule { life }
 
 fn new_round() -> Round {
@@ -50,4 +51,38 @@ test "a hint doesn't give away where in it the solution is" {
   }
 
   expect middles.size == 25
+}
+
+fn Round.square(self) -> Set<Cell> {
+  (width, height) = (challenge.width, challenge.height)
+  cells = List.filled_by(width * height, i => Cell { x: i % width, y: i / width })
+  Set.of(cells.filter(cell => @is_worth_trying(cell)))
+}
+
+fn Round.is_solved_by(self, cell: Cell) -> Bool {
+  var played = copy self
+  played.try_flip(cell)
+  played.go_to(100)
+  played.attempt.is_solved()
+}
+
+test "wherever the first hint is, the second holds a flip that works, and is its middle if it can be" {
+  set_time_limit(120s)
+  (preset, level) = (each(Preset.all), each(1, 4))
+  var rng = random.new(level)
+  found = Challenge.make(preset.rule, level, edit rng) else panic("none was found")
+  grid = found.puzzle.start.value
+  for place in 0..25 {
+    middle = grid.moved(found.solution, place % 5 - 2, place / 5 - 2)
+    var round = Round.new(found, level)
+    round.hint = middle
+    first = round.square()
+    round.give_hint(edit rng)
+    second = round.square()
+    expect second.size == 9 and first.has_all(second)
+    expect second.any(cell => round.is_solved_by(cell))
+
+    inner = Set.of(List.filled_by(9, i => grid.moved(middle, i % 3 - 1, i / 3 - 1)))
+    expect (second == inner) == inner.any(cell => round.is_solved_by(cell))
+  }
 }
