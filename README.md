@@ -21,7 +21,9 @@ Press `m` for a map of what flipping each cell would come to, 100 generations la
 
 Press `c` for a challenge under the current rule: find one flip, at generation 0, that leaves the purple patch alive or empty at a given generation. Each one that you solve makes the next look further ahead, up to 12 generations.
 
-While you aim, a green square marks where to look, and a hint makes it 5 by 5. Each kind of cell has its own characters, so the board can be read without color:
+While you aim, a green square marks where to look, and a hint makes it 5 by 5. Asking again gives a closer hint of 3 by 3: the middle of the first or, if no flip there works, a corner of it where one does. Hints never cost you a level.
+
+Each kind of cell has its own characters, so the board can be read without color:
 
 | | Alive | Empty | Alive, in the patch | Empty, in the patch |
 |-|-|-|-|-|
@@ -46,7 +48,8 @@ A cell that's alive only in the new history is `++`, or `#+` in the patch. One t
 | Tab, `0` to `8` | Choose birth or survival, and turn a number of neighbors on or off |
 | `p` | Take the next well-known rule |
 | `c`, Esc | Start a challenge, and go back to free play |
-| `h`, `a` | Get a challenge's hint, and its answer |
+| `h` | Get a challenge's hint, and ask again for a closer one |
+| `a` | Show a challenge's answer |
 | `?`, `q` | List the keys, and quit |
 
 ## What's proved

@@ -70,6 +70,7 @@ pub const help: List<(Text, Text)> = [
   ("Tab", "choose birth or survival"),
   ("0-8  p", "change its neighbor counts, or take a preset"),
   ("c  Esc", "start a challenge, and go back to free play"),
-  ("h  a", "get a challenge's hint, and its answer"),
+  ("h", "get a hint, and ask again for a closer one"),
+  ("a", "show the challenge's answer"),
   ("q", "quit"),
 ]

@@ -477,6 +477,13 @@ test "? lists the keys, and the key that closes the list does nothing else" {
   expect player.session.has_quit()
 }
 
+test "the list of keys says that asking again gives a closer hint, and fits in 80 by 24" {
+  var player = Player.new()
+  screen = player.press("?")
+  expect screen.contains("h          get a hint, and ask again for a closer one")
+  expect screen.contains("run or pause") and screen.contains("Press any other key to go on.")
+}
+
 test "Shift and an arrow close the list of keys" {
   var player = Player.new()
   before = player.press("")
