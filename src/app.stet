@@ -239,6 +239,32 @@ pub fn App.apply(edit self, action: Action) {
 
   claim if action is :leave_challenge { @round is none }
 
+  // A challenge begins with no hint, and only asking changes its hints.
+  claim if @round != old @round and action is :new_challenge {
+    @round is some(round) and round.hints() is (none, none)
+  }
+
+  claim if old @round is some(before)
+      and not (action is :hint | :new_challenge | :leave_challenge) {
+    @round is some(round) and round.hints() == before.hints()
+  }
+
+  // Asking costs neither a try nor a level, whether that's been earned or is still to be.
+  claim if action is :hint {
+    @round?.tries == (old @round)?.tries
+      and @round?.saw_answer == (old @round)?.saw_answer
+      and @next_level() == (old self).next_level()
+  }
+
+  // It shows the marks, with no flip, and leaves the cursor where it is.
+  claim if action is :hint and @round is not none {
+    @experiment().generation() == 0
+      and @experiment().change is none
+      and @lens is :both
+      and @motion is :paused
+      and @cursor == old @cursor
+  }
+
   // A level that was earned is never lost.
   claim @next_level() >= (old self).next_level()
 
@@ -359,6 +385,7 @@ pub fn App.tick(edit self) {
   claim @free_play_settings() == (old self).free_play_settings()
   claim @round?.attempt.challenge == (old @round)?.attempt.challenge
   claim @round?.level == (old @round)?.level and @level == old @level
+  claim if old @round is some(before) { @round is some(round) and round.hints() == before.hints() }
   claim @next_level() >= (old self).next_level()
   claim if old @round is some(before) and before.saw_answer {
     @round?.saw_answer == true and @next_level() == (old self).next_level()

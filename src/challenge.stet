@@ -2,6 +2,7 @@
 import random { Rng }
 import ./automaton { lives }
 import ./grid { Cell, Grid }
+import ./light_cone { is_within }
 import ./rule { Rule }
 
 // At two characters for each cell, this fills the board in a window of 80 by 24.
@@ -67,8 +68,19 @@ fn Puzzle.run_from(self, first: Grid) -> Bool {
   @is_met_by(first.after(@rule, @deadline))
 }
 
-// Whether any flip within `reach` of `middle` solves the puzzle. It runs them to find out.
+// Whether any flip within `reach` of `middle` solves the puzzle.
+pub spec fn has_solution_near(puzzle: Puzzle, middle: Cell, reach: Int) -> Bool {
+  start = puzzle.start.value
+  any flip: Cell {
+    start.has(flip)
+      and is_within(start, middle, reach, flip.x, flip.y)
+      and ends_well(puzzle, start.flipped(flip))
+  }
+}
+
 pub fn Puzzle.can_be_solved_near(self, middle: Cell, reach: Size) -> Bool {
+  claim result == has_solution_near(self, middle, reach)
+
   start = @start.value
   for y in 0..start.height {
     for x in 0..start.width {

@@ -2,7 +2,7 @@
 import random { Rng }
 import ./attempt { Attempt }
 import ./automaton { lives }
-import ./challenge { Challenge, Level, Puzzle, ends_well }
+import ./challenge { Challenge, Level, Puzzle, ends_well, has_solution_near }
 import ./grid { Cell }
 import ./light_cone { far_cells_agree, is_within }
 
@@ -25,6 +25,12 @@ pub type Round {
     solution = @attempt.challenge.solution
     grid.has(middle) and is_within(grid, middle, hint_reach, solution.x, solution.y)
   }
+  claim if @closer_hint is some(middle) {
+    puzzle = @attempt.challenge.puzzle
+    @hint is not none
+      and puzzle.start.value.has(middle)
+      and has_solution_near(puzzle, middle, closer_hint_reach)
+  }
   claim every method {
     @attempt.challenge == old @attempt.challenge and @level == old @level
   }
@@ -33,10 +39,15 @@ pub type Round {
     if @is_won != old @is_won { @is_won and @attempt.is_solved() and not @saw_answer }
   }
   claim every method except [show_answer] { @saw_answer == old @saw_answer }
-  // Asking again gives the same hint, or several would pin down the answer.
+  // Neither hint moves once it's shown, or several would pin down the answer.
   claim every method {
     if old @hint is not none { @hint == old @hint }
   }
+  claim every method {
+    if old @closer_hint is not none { @closer_hint == old @closer_hint }
+  }
+
+pub spec fn Round.hints(self) -> (Cell?, Cell?) { (@hint, @closer_hint) }
 
 pub fn Round.new(take challenge: Challenge, level: Level) -> Round {
   claim result.attempt.challenge == challenge and result.level == level
@@ -60,6 +71,22 @@ pub fn Round.try_flip(edit self, cell: Cell) {
 pub fn Round.undo_flip(edit self) { @attempt.undo_flip() }
 
 pub fn Round.give_hint(edit self, edit rng: Rng) {
+  claim @hint is not none and (@closer_hint is not none) == (old @hint is not none)
+
+  // Asking again marks no cell that wasn't marked before.
+  claim if old @hint is not none {
+    every cell: Cell {
+      if @attempt.challenge.puzzle.start.value.has(cell) and @is_worth_trying(cell) {
+        (old self).is_worth_trying(cell)
+      }
+    }
+  }
+
+  // The second hint drops the outer ring of the first, whenever that leaves a flip that works.
+  claim if old @hint is some(middle) and old @closer_hint is none {
+    (@closer_hint == middle) == has_solution_near(@attempt.challenge.puzzle, middle, 1)
+  }
+
   if @closer_hint is not none { return }
   if @hint is some(middle) {
     @closer_hint = narrow(@attempt.challenge, middle)
@@ -128,7 +155,15 @@ pub fn Round.is_worth_trying(self, cell: Cell) -> Bool {
 
 // With a hint or without, the square of where to look holds a flip that solves the challenge.
 pub proof fn square_holds_a_solution(round: Round) {
-  claim round.is_worth_trying(round.attempt.challenge.solution)
+  claim any flip: Cell {
+    asked = round.attempt.challenge.puzzle
+    asked.start.value.has(flip)
+      and round.is_worth_trying(flip)
+      and ends_well(asked, asked.start.value.flipped(flip))
+  }
+
+  // Until the second hint, it holds the very flip that the challenge was made from.
+  claim if round.closer_hint is none { round.is_worth_trying(round.attempt.challenge.solution) }
 
   // A flip outside the square couldn't have changed the patch by the deadline.
   (puzzle, solution) = (round.attempt.challenge.puzzle, round.attempt.challenge.solution)
