@@ -75,7 +75,9 @@ These hold for every grid, rule and flip.
 - A challenge is 27 by 16, has the rule of free play, and has the deadline for its level.
 - A challenge is judged solved exactly when its deadline has come and the player's flip left the patch as asked. The word "Solved" is chosen exactly then, unless the answer has been shown. The rest of the wording is only tested.
 - It earns one level when it's run to its deadline and solved before its answer has been shown, and in no other way. Leaving it or skipping it doesn't change the level, and a level is never lost.
-- The square of where to look is exactly the cells near enough to affect the patch in time, or after a hint a square of 5 by 5 that never moves. Either way it holds a flip that solves the challenge.
+- The square of where to look is exactly the cells near enough to affect the patch in time. After one hint it's a square of 5 by 5, and after more it's one of 3 by 3 within that. Each of the three holds a flip that solves the challenge.
+- The second hint is the middle of the first exactly when a flip there works. A challenge begins with no hint, and neither hint moves once it's shown.
+- Asking for a hint changes nothing of a challenge's cells, patch, goal or deadline, and costs neither a try nor a level. It drops the flip, pauses at generation 0 with both histories showing, and leaves the cursor where it is.
 
 **The player's actions.** These cover every action and every tick of the clock. Which action a key stands for is only tested.
 - The cursor stays on the grid. Moving it pauses, and in a challenge goes back to generation 0.
