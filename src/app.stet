@@ -249,6 +249,13 @@ pub fn App.apply(edit self, action: Action) {
     @round is some(round) and round.hints() == before.hints()
   }
 
+  // The first asking gives the first hint, and the next gives the second.
+  claim if action is :hint and old @round is some(before) {
+    @round is some(round)
+      and round.hints().0 is not none
+      and (round.hints().1 is not none) == (before.hints().0 is not none)
+  }
+
   // Asking costs neither a try nor a level, whether that's been earned or is still to be.
   claim if action is :hint {
     @round?.tries == (old @round)?.tries

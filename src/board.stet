@@ -270,6 +270,18 @@ pub proof fn tiles_hide_nothing(app: App, round: Round, a: Cell, b: Cell) {
       and puzzle.start.value.is_alive(a) == puzzle.start.value.is_alive(b)
       and puzzle.marks(a) == puzzle.marks(b)
   }
+
+  // A cell in the square has one of the marks, and so has any cell that's drawn like it.
+  prove every mark: Mark {
+    if close_up_tile(app, a).0 == mark.glyph and close_up_tile(app, b).0 == mark.glyph {
+      round.is_worth_trying(a) and round.is_worth_trying(b)
+    }
+  } by {
+    marks_show_the_square(app, round, a, mark)
+    marks_show_the_square(app, round, b, mark)
+  }
+
+  tiles_show_every_difference(app, round, a, b)
 }
 
 // At any generation, a cell's characters alone tell which histories it's alive in, and whether it's
