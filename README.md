@@ -53,7 +53,7 @@ A cell that's alive only in the new history is `++`, or `#+` in the patch. One t
 | `?`, `q` | List the keys, and quit |
 
 ## What's proved
-These hold for every grid, rule and flip.
+These hold for every grid, rule and flip. They're about what the game works out. Which action a key stands for is only tested. So is the way that results reach the screen, except where a rule says more.
 
 **The histories**
 - Every cell follows the rule, and the grid wraps at all four edges.
@@ -61,7 +61,8 @@ These hold for every grid, rule and flip.
 - The new history begins with the chosen cell changed, and no other.
 - Differences never spread faster than one cell per generation, and there are none before the flip.
 - The count that's kept for each generation is exactly the number of cells that differed.
-- A change is judged healed exactly when the two grids are identical, and its healing is dated to the first generation in which they were. It's judged to have taken over exactly while at least 12 of the 16 regions hold a difference, and otherwise the number of regions is right. The word "Healed" is chosen exactly when it has healed. The rest of a verdict's wording is only tested.
+- A change is judged healed exactly when the two grids are identical, and just then its verdict says "Healed". Its healing is dated to the first generation in which they were identical.
+- A change is judged to have taken over exactly while at least 12 of the grid's 16 regions hold a difference. With fewer, the number of regions is right.
 
 **The map**
 - An outcome on the map is the verdict of any game that flips that cell and runs that far, with the same generation of healing or the same count of cells. Further work never changes it. That the map gets completed, and in what order, is only tested.
@@ -72,27 +73,31 @@ These hold for every grid, rule and flip.
 
 **Challenges**
 - Every challenge has a flip that solves it, and isn't solved by doing nothing. That holds because both cases are run whenever a challenge is made, and one that fails is thrown away. That one is found at all is only tested.
-- A challenge is 27 by 16, has the rule of free play, and has the deadline for its level.
-- A challenge is judged solved exactly when its deadline has come and the player's flip left the patch as asked. The word "Solved" is chosen exactly then, unless the answer has been shown. The rest of the wording is only tested.
+- A challenge is 27 by 16, and has the rule of free play. Level n has its deadline at generation n + 1, up to 12.
+- A challenge is judged solved exactly when its deadline has come and your flip left the patch as asked. Just then its verdict says "Solved", unless the answer has been shown.
 - It earns one level when it's run to its deadline and solved before its answer has been shown, and in no other way. Leaving it or skipping it doesn't change the level, and a level is never lost.
 - The square of where to look is exactly the cells near enough to affect the patch in time. After one hint it's a square of 5 by 5, and after more it's one of 3 by 3 within that. Each of the three holds a flip that solves the challenge.
-- The second hint is the middle of the first exactly when a flip there works. A challenge begins with no hint, and neither hint moves once it's shown.
+- The second hint is the middle of the first exactly when a flip there works. That it's otherwise a corner is only tested.
+- A challenge begins with no hint, and neither hint moves once it's shown.
 - Asking for a hint changes nothing of a challenge's cells, patch, goal or deadline, and costs neither a try nor a level. It drops the flip, pauses at generation 0 with both histories showing, and leaves the cursor where it is.
 
-**The player's actions.** These cover every action and every tick of the clock. Which action a key stands for is only tested.
+**Your actions, and the clock**
 - The cursor stays on the grid. Moving it pauses, and in a challenge goes back to generation 0.
-- A tick moves time by one generation, forward while running and back while rewinding, and stops at the start or a deadline. It doesn't move while paused.
+- A tick of the clock moves time by one generation, forward while running and back while rewinding, and stops at the start or a deadline. It doesn't move while paused.
 - A flip is made at the cursor: in the present in free play, and at generation 0 in a challenge. An undo removes it.
-- In free play, only a digit or a preset changes the rule, only setting up changes the start, and only setting up, a flip or an undo changes the flip. A digit changes one neighbor count, and runs the same start again.
-- Free play's histories, zoom, density, speed, choice of history and map are the same after a challenge as before it.
+- In free play, only a digit or a preset changes the rule. A digit changes one neighbor count, and runs the same start again.
+- Free play's starting cells change only when you set it up, as by scattering, wiping or drawing. Its flip changes only then, or when you flip or undo.
+- Free play's histories, speed, choice of history and map are the same after a challenge as before it. Nothing that you do in a challenge changes free play's zoom or density.
 
-**The board and the chart.** These stop short of the screen. That every cell and bar is drawn, and how it looks, is only tested.
-- With the map closed, the look that's chosen for a cell tells which of the histories on show it's alive in. When the grid fits the window, each character that the overview draws has the colors of the two cells in its place, or the cursor's.
-- The rows and columns that are chosen for a board that scrolls skip none, and include the cursor's.
-- While you aim with both histories showing, the characters chosen for a cell are a mark exactly when it's in the square, and they tell whether it's alive and whether it's in the patch. That leaves out the cursor's cell and the one that you flipped.
-- At any generation of a challenge with both histories showing, the characters chosen for a cell tell which histories it's alive in, and whether it's in the patch. That leaves out a cell that the cursor covers.
-- On the map, the color that's chosen for a cell is its kind's, and its characters tell its kind and whether it's alive. That leaves out the cursor's cell. Which kind an outcome belongs to is only tested.
-- The value of each of the chart's bars is one of the counts, so none is zero unless the grids have been identical. Which count it is when a bar covers several generations is only tested.
+**The board and the chart**
+- Zoomed out, when the grid fits the window, a cell is only ever drawn in its place and in its own color. That color tells which of the histories on show it's alive in or, on the map, its kind of outcome.
+- The rows and columns that are chosen for a board that scrolls skip none. That it follows the cursor is only tested.
+- In a challenge with both histories showing, a cell's characters tell which histories it's alive in, and whether it's in the patch.
+- While you aim there, a cell has a mark exactly when it's in the square of where to look, unless it's the one that you flipped.
+- On the map, zoomed in, a cell's characters tell its kind of outcome and whether it's alive.
+- Each of the chart's bars stands for some generation's count of differences, so none is zero unless the grids have been identical. That a bar for several generations takes the largest is only tested.
+
+The rules about cells leave out the cursor's. The rest of the zoomed-in board is only tested, including all its colors and free play's characters. So is which of the map's five kinds an outcome belongs to.
 
 ## What's only tested
 - The screen of free play: the board, the title, the verdict and the chart are compared with a plain model after each move. That's done on the grid that the game opens on, and on grids of up to 9 by 9 under random rules, in the overview and the close-up, scrolled and magnified.
