@@ -1,4 +1,6 @@
 // How Backspace brings back a game that was replaced. The examples are the owner's, at 80 by 24.
+import ./app { App }
+import ./experiment { Experiment }
 import ./grid { Cell }
 import ./player { Player, right }
 
@@ -77,4 +79,69 @@ test "the list of keys has Backspace, and fits" {
   var player = Player.new()
   screen = player.press("?")
   expect screen.contains("Backspace  bring back") and screen.contains("Press any other key")
+}
+
+// All that has to come back: the grid, rule, histories, flip and generation, the density and the
+// cursor.
+type Snapshot = (Experiment, Int, Cell)
+
+fn snapshot(app: App) -> Snapshot { (app.sandbox, app.density, app.cursor) }
+
+// Presses one key, and follows the ticket in `kept`, which has the newest game first.
+fn press_and_follow(edit player: Player, edit kept: List<Snapshot>, key: Str) {
+  before = copy player.app
+  _ = player.press(key)
+  after = player.app
+  is_free_play = before.round is none
+  if key == backspace and is_free_play and not kept.is_empty() {
+    expect snapshot(after) == kept.remove(0) and after.motion is :paused
+    expect (after.speed(), after.is_close_up, after.lens, after.part, after.map() is none)
+      == (before.speed(), before.is_close_up, before.lens, before.part, before.map() is none)
+    kept.push(snapshot(before))
+  } else if key == backspace {
+    expect after.notice is not none and snapshot(after) == snapshot(before)
+    expect after.round == before.round and after.motion == before.motion
+  } else if is_free_play
+      and ("s[]wp012345678".contains(key) or (key == "d" and before.sandbox.generation() == 0)) {
+    kept.insert(0, snapshot(before))
+    kept.truncate(20)
+  } else {
+    // No other key may replace the game.
+    expect after.sandbox.original.start == before.sandbox.original.start
+    expect after.sandbox.original.rule == before.sandbox.original.rule
+  }
+}
+
+type Step = set_up(u8) | play(u8) | bring_back | wait | resize(u8)
+type Scatters = Int where 0 <= it <= 22
+
+const set_up_keys = "s[]wdp0368\t"
+
+const play_keys: List<Text> =
+  " r.,><g-+fuvzmlcha9\x1b".char_list().map(c => "{c}") + [right, "\x1b[1;2D"]
+
+test "whatever is pressed, the last 20 games that were replaced come back exactly, in turn" (
+  scatters: Scatters,
+  steps: [Step; 24],
+) {
+  set_time_limit(120s)
+  var player = Player.new(42, 16), kept = List<Snapshot>()
+  for _ in 0..scatters { press_and_follow(edit player, edit kept, "s") }
+  for step in steps {
+    match step {
+      :set_up(choice) => {
+        at = choice % set_up_keys.size
+        press_and_follow(edit player, edit kept, set_up_keys[at..at + 1])
+      }
+      :play(choice) => press_and_follow(edit player, edit kept, play_keys[choice % play_keys.size])
+      :bring_back => press_and_follow(edit player, edit kept, backspace)
+      :wait => _ = player.wait(200ms)
+      :resize(more) => player.session.resize((42 + more % 8, 16 + more % 3))
+    }
+  }
+
+  _ = player.press(escape)
+  last = snapshot(player.app)
+  for _ in 0..=kept.size { press_and_follow(edit player, edit kept, backspace) }
+  expect snapshot(player.app) == last
 }
