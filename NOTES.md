@@ -20,6 +20,7 @@ The spec doesn't settle these. Each says what's built, and what could be instead
 12. A challenge leaves free play as it was, apart from pausing it and moving the cursor.
 13. The second hint is a square of 3 by 3 within the first, and never moves once it's shown.
 14. Asking for hints never changes a challenge's cells, patch, goal or deadline, and never costs me a level.
+15. A game that I bring back is exactly the one that was replaced, and Backspace itself never loses a game.
 
 ## Other rules
 - A scatter or a wipe makes a grid that fits the window, and is at least 16 by 16. A resize keeps the grid, and a board that's too small for it scrolls with the cursor.
@@ -28,6 +29,9 @@ The spec doesn't settle these. Each says what's built, and what could be instead
 - A history can be rewound to its start however long it has run.
 - Changing a neighbor count runs the same start again from generation 0. Taking a preset scatters new cells, at a density that suits it. Both drop the flip.
 - Cells are drawn only at generation 0, and drawing drops the flip.
+- `s`, `[`, `]`, `w`, `d`, `p` and a digit each keep the game that they replace, even if the new one has the same cells. A key that's refused keeps nothing. When there would be too many, the oldest is dropped, even if it's one that Backspace left.
+- Backspace brings back a game's grid, rule, both histories, flip, generation, density and cursor. The speed, the zoom, the choice of history and Tab's choice stay as they are, and an open map stays open. The random numbers go on, so the next scatter is a new one.
+- With nothing kept, or in a challenge, Backspace only gives a notice. Ctrl-H counts as Backspace, since some terminals send that for it.
 - The title's count of live cells, and the cursor's line and color, are about the history that's showing. With both showing, the count is the new history's, and the cursor is about the old one, which is the one that a flip changes.
 - Moving the cursor pauses. In a challenge it also goes back to generation 0.
 - A wipe pauses, and so does listing the keys. Any key closes that list, and does nothing else unless it's `q` or one of the terminal's own, such as Ctrl-C.

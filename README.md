@@ -11,6 +11,8 @@ It's best in a window of at least 80 by 24, with 256 colors. Nothing is saved.
 ## Playing
 Press Space to run, `r` to rewind, the arrows to aim and `f` to flip. Orange cells are alive only in the new history, blue ones only in the old, and gray ones in both. The shaded square is as far as a difference could have traveled. The cursor is green on a live cell and pink on an empty one, or `[]` when zoomed in.
 
+If a stray key scatters over your game, press Backspace. The last 20 games that `s`, `[`, `]`, `w`, `d`, `p` or a digit replaced are kept, and Backspace brings back the newest, paused. The game that it leaves becomes the oldest, so pressing on comes round to it again.
+
 Press `m` for a map of what flipping each cell would come to, 100 generations later. It fills in around the cursor, in a second or two at 80 by 24 and in some minutes at 200 by 60. The line below the board is about the cursor's cell.
 
 | | Heals in one | Heals later | Still apart | Taken over | Not worked out |
@@ -47,6 +49,7 @@ A cell that's alive only in the new history is `++`, or `#+` in the patch. One t
 | `w`, `d` | Wipe the grid, and draw or erase a cell |
 | Tab, `0` to `8` | Choose birth or survival, and turn a number of neighbors on or off |
 | `p` | Take the next well-known rule |
+| Backspace | Bring back a game that was replaced |
 | `c`, Esc | Start a challenge, and go back to free play |
 | `h` | Get a challenge's hint, and ask again for a closer one |
 | `a` | Show a challenge's answer |
@@ -85,8 +88,8 @@ These hold for every grid, rule and flip. They're about what the game works out.
 - The cursor stays on the grid. Moving it pauses, and in a challenge goes back to generation 0.
 - A tick of the clock moves time by one generation, forward while running and back while rewinding, and stops at the start or a deadline. It doesn't move while paused.
 - A flip is made at the cursor: in the present in free play, and at generation 0 in a challenge. An undo removes it.
-- In free play, only a digit or a preset changes the rule. A digit changes one neighbor count, and runs the same start again.
-- Free play's starting cells change only when you set it up, as by scattering, wiping or drawing. Its flip changes only then, or when you flip or undo.
+- In free play, only a digit, a preset or bringing back a game changes the rule. A digit changes one neighbor count, and runs the same start again.
+- Free play's starting cells change only when you set it up, as by scattering, wiping or drawing, or bring back a game. Its flip changes only then, or when you flip or undo.
 - Free play's histories, speed, choice of history and map are the same after a challenge as before it. Nothing that you do in a challenge changes free play's zoom or density.
 
 **The board and the chart**

@@ -25,6 +25,7 @@ pub type Action =
   | change_lens
   | zoom
   | set_up(Setup)
+  | bring_back
   | open_or_close_map
   | on_map(MapAction)
   | new_challenge
@@ -55,6 +56,7 @@ const speeds = [2, 5, 10, 20, 40]
 const jump_size = 10
 const density_step = 5
 const first_preset = Preset.life
+const max_kept = 20
 
 // These are in generations, in the order that the player goes through them.
 const look_aheads = [100, 400, 25]
@@ -66,6 +68,10 @@ const map_work_per_slice = 1_000_000
 pub type Gear = Size where it < speeds.size
 type LookAheadChoice = Size where it < look_aheads.size
 
+// What's kept of free play when setting up replaces it.
+type Game { sandbox: Experiment, density: Percent, cursor: Cell }
+  where sandbox.original.start.value.has(cursor)
+
 // Other modules change the game only through `apply`, `tick` and `work_on_map`, so their claims
 // always hold.
 pub type App {
@@ -74,6 +80,8 @@ pub type App {
   pub room: (Side, Side),
   // Free play, which is kept as it is during a challenge.
   pub readonly sandbox: Experiment,
+  // The games that it replaced, newest first. They're Frozen, since each event copies the App.
+  kept: List<Frozen<Game>> = [],
   // Free play's map, which is remembered while it's closed and during a challenge.
   last_map: FlipMap? = none,
   is_map_open: Bool = false,
@@ -203,10 +211,15 @@ pub fn App.apply(edit self, action: Action) {
 
   claim if not @is_map_open { @last_map == old @last_map }
 
-  // Only setting up changes the old history, and only that, a flip or an undo changes the new one.
-  claim if action is not :set_up(_) { @sandbox.original.start == (old @sandbox).original.start }
+  // Only setting up or bringing back changes the old history, and only those, a flip or an undo
+  // change the new one.
+  claim if not (action is :set_up(_) | :bring_back) {
+    @sandbox.original.start == (old @sandbox).original.start
+  }
 
-  claim if not (action is :set_up(_) | :flip | :undo_flip) { is_same_setup(@sandbox, old @sandbox) }
+  claim if not (action is :set_up(_) | :bring_back | :flip | :undo_flip) {
+    is_same_setup(@sandbox, old @sandbox)
+  }
 
   // The cell that's flipped is the cursor's: now in free play, and at generation 0 in a challenge.
   claim if action is :flip {
@@ -284,8 +297,8 @@ pub fn App.apply(edit self, action: Action) {
   // Only solving a challenge raises the level, so leaving or skipping one keeps it.
   claim if action is :new_challenge | :leave_challenge { @next_level() == (old self).next_level() }
 
-  // The rule is the one that was chosen, until a digit or a preset changes it.
-  claim if action is not :set_up(:toggle(_) | :next_preset) {
+  // The rule is the one that was chosen, until a digit, a preset or bringing back changes it.
+  claim if not (action is :set_up(:toggle(_) | :next_preset) | :bring_back) {
     @sandbox.original.rule == (old @sandbox).original.rule
   }
 
@@ -316,9 +329,10 @@ pub fn App.apply(edit self, action: Action) {
     :change_lens => @lens = Lens.all[(Int(@lens) + 1) % Lens.all.size]
     :zoom if @round is not none => @notice = "A challenge is always shown close up."
     :zoom => @is_close_up = not @is_close_up
-    :set_up(_) if @round is not none =>
+    :set_up(_) | :bring_back if @round is not none =>
       @notice = "A challenge's cells and rule are fixed. Esc goes back to free play."
     :set_up(setup) => @set_up(setup)
+    :bring_back => @bring_back()
     :open_or_close_map | :on_map(_) if @round is not none =>
       @notice = "A map would spoil the challenge. Esc goes back to free play."
     :open_or_close_map => (@is_map_open, @motion) = (not @is_map_open, :paused)
@@ -492,8 +506,8 @@ fn App.set_up(edit self, setup: Setup) {
 }
 
 fn App.scatter(edit self, rule: Rule, density: Percent) {
-  @density = density
   @begin(Grid.scattered(@room.0, @room.1, density, edit @rng), rule)
+  @density = density  // This comes second, so that the old game is kept with its own.
 }
 
 fn App.draw(edit self) {
@@ -506,8 +520,26 @@ fn App.draw(edit self) {
 }
 
 fn App.begin(edit self, take start: Grid, rule: Rule) {
+  @kept.insert(0, @game())
+  @kept.truncate(max_kept)
   if not start.has(@cursor) { @cursor = start.center() }
   @sandbox = Experiment.new(start, rule)
+}
+
+fn App.game(self) -> Frozen<Game> {
+  Frozen.of(Game { sandbox: @sandbox, density: @density, cursor: @cursor })
+}
+
+fn App.bring_back(edit self) {
+  if @kept.is_empty() {
+    @notice = "No game has been replaced, so there's none to bring back."
+    return
+  }
+
+  newest = @kept.remove(0)
+  @kept.push(@game())
+  (@sandbox, @density, @cursor) = (newest.sandbox, newest.density, newest.cursor)
+  @motion = :paused
 }
 
 fn App.new_challenge(edit self) {

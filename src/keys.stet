@@ -8,6 +8,7 @@ const stride = 5
 pub fn action_for(event: Event) -> Action? {
   match event {
     :key(:char(digit), :plain) if digit is '0'..='8' => :set_up(:toggle(Int(digit) - Int('0')))
+    :key(:char('h'), :ctrl) => :bring_back  // Some terminals send this for Backspace.
     :key(key, :plain) => plain_action(key)
     :key(key, :shift) => {
       some(:move(right, down)) = plain_action(key) else return none
@@ -41,6 +42,7 @@ table plain_action(key: Key) -> Action? {
   :char('w')               => :set_up(:wipe)
   :char('d')               => :set_up(:draw)
   :char('p')               => :set_up(:next_preset)
+  :backspace               => :bring_back
   :char('m')               => :open_or_close_map
   :char('l')               => :on_map(:change_look_ahead)
   :char('b')               => :on_map(:best)
@@ -69,6 +71,7 @@ pub const help: List<(Text, Text)> = [
   ("w  d", "wipe the grid, and draw or erase a cell"),
   ("Tab", "choose birth or survival"),
   ("0-8  p", "change its neighbor counts, or take a preset"),
+  ("Backspace", "bring back a game that was replaced"),
   ("c  Esc", "start a challenge, and go back to free play"),
   ("h", "get a hint, and ask again for a closer one"),
   ("a", "show the challenge's answer"),

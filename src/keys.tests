@@ -41,6 +41,8 @@ test action_of {
   "0"         => :set_up(:toggle(0))
   "8"         => :set_up(:toggle(8))
   "p"         => :set_up(:next_preset)
+  "\x7f"      => :bring_back
+  "\x08"      => :bring_back
   "m"         => :open_or_close_map
   "l"         => :on_map(:change_look_ahead)
   "b"         => :on_map(:best)

@@ -64,6 +64,17 @@ test "it opens on the seed's cells, zoomed in only if there's no color" {
   expect screen_after(".").words().list() == wanted.words().list()
 }
 
+test "Backspace brings back a game that the two pieces of a late arrow key scattered over" {
+  run_as_written()
+  Env.arguments = ["--seed", "3"]
+  Env.vars["TERM"] = "xterm-256color"
+  Stdin.after(100ms, ">>f.>")
+  Stdin.after(500ms, "\x1b")
+  Stdin.after(580ms, "[C")
+  (keys, wanted) = each(("", "generation 0   429 alive"), ("\x7f", "generation 31   254 alive"))
+  expect screen_after(keys + "x").contains(wanted)
+}
+
 test "a seed that isn't a number is refused" {
   Env.arguments = ["--seed", "many"]
   expect main() == 2 and Terminal.mode is :normal

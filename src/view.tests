@@ -456,7 +456,7 @@ test "no words are cut off in a window of 80 by 24, however long the rule is" {
   size = each(1..=17)
   chosen = Rule.of(counts.first_items(size.ceil_div(2)), counts.first_items(size / 2))
   var player = Player.drawing(Player.new().grid(), chosen)
-  for keys in ["", ">f>", "v", "d", "m", "z", "c", "z", "s", "h", ">", "f>", "a>", "?"] {
+  for keys in ["", ">f>", "v", "d", "m", "z", "c", "\x7f", "z", "s", "h", ">", "f>", "a>", "?"] {
     expect not player.press(keys).contains("…")
   }
 
@@ -535,7 +535,7 @@ test "Tab goes from birth to survival and back" {
   expect player.press("\t\t1").contains("> birth    ·1·3·····")
 }
 
-const all_keys = " r.,><g-+fuvzmlbnts[]wdp\t0238cha?\x1b"
+const all_keys = " r.,><g-+fuvzmlbnts[]wdp\t0238cha?\x1b\x7f"
 
 test "no keys leave the cursor off the grid, as time passes and the window changes" (
   choices: [u8; 24],
