@@ -75,6 +75,25 @@ test "Backspace brings back a game that the two pieces of a late arrow key scatt
   expect screen_after(keys + "x").contains(wanted)
 }
 
+test "an Alt key leaves a challenge as it is, and free play too once Esc has gone back to it" {
+  run_as_written()
+  Env.arguments = ["--seed", "3"]
+  Env.vars["TERM"] = "xterm-256color"
+  var player = Player.new(seed: 3)
+  _ = player.press(">f.>c")
+  Stdin.after(100ms, ">f.>c")
+  if each(false, true) {
+    Stdin.after(500ms, "\x1b")
+    free_play = player.press("\x1b")
+    expect free_play.contains("generation 21   309 alive")
+    expect free_play.contains("Still apart: 49 cells differ, in 4 of 16 regions. Flipped at 10.")
+  }
+
+  // An Alt-q that quit would leave the z unread.
+  screen = screen_after("\x1b" + each("f", "s", "c", "q", "\x7f") + "z")
+  expect screen.words().list() == player.press("z").words().list()
+}
+
 test "a seed that isn't a number is refused" {
   Env.arguments = ["--seed", "many"]
   expect main() == 2 and Terminal.mode is :normal
