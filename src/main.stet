@@ -26,8 +26,7 @@ fn play(seed: Int) -> ui.Ending {
 
     // Only the close-up can be read without color.
     if ScreenIo.palette() is :plain | :no_color { app.apply(:zoom) }
-    options = ui.Options { uses_mouse: false, uses_alt: false }
-    ui.run(edit app, options, (edit draft, edit provider) => with ui.View = edit provider {
+    ui.run(edit app, view.options, (edit draft, edit provider) => with ui.View = edit provider {
       view.show(edit draft)
     })
   })

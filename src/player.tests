@@ -7,7 +7,7 @@ import ./flip_map { FlipMap }
 import ./grid { Cell, Grid }
 import ./pictures { grid_of }
 import ./rule { Part, Rule, life }
-import ./view { room_in, show }
+import ./view { options, room_in, show }
 
 pub const up = "\x1b[A"
 pub const right = "\x1b[C"
@@ -71,7 +71,7 @@ pub fn Player.grid(self) -> Grid { @app.experiment().old_grid() }
 
 // Returns the text on the screen after these keys.
 pub fn Player.press(edit self, keys: Str) -> Text {
-  @session.send_keys(keys, uses_alt: false)
+  @session.send_keys(keys, uses_alt: options.uses_alt)
   @frame().text()
 }
 

@@ -11,6 +11,8 @@ import ./sidebar
 import ./status
 import ./verdict { judge }
 
+pub const options = ui.Options { uses_mouse: false, uses_alt: false }
+
 const chart_rows = 4
 
 // The title, the timeline, the verdict and the keys each take a row too.

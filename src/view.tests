@@ -499,6 +499,35 @@ test "a key closes the list of keys whatever is held down with it, and does noth
   expect player.press("?" + key) == before
 }
 
+// Returns what terminals send for keys that are held with Alt. Alt-Esc is left out, since its bytes
+// are those of Esc pressed twice.
+fn alt_keys() -> List<Text> {
+  var keys: List<Text> = ["\x1bé", "\x1b\x1b[C", "\x1b\x1bOA", "\x1b\x1b[H", "\x1b\x1b[3~"]
+  for code in 0..128 {
+    if code != 0x1b { keys.push("\x1b{Char(u8(code))}") }
+  }
+
+  // These numbers are Alt alone, and with Shift, Ctrl or both.
+  for held in [3, 4, 7, 8] {
+    for key in "ABCDH".chars { keys.push("\x1b[1;{held}{key}") }
+  }
+
+  keys
+}
+
+test "a key that's held with Alt does nothing, except close the list of keys" {
+  opener = each("", "?")
+  var player = Player.new()
+  _ = player.press(each("s>f>", "s>f ", "s>m", "s>d", "s>fchf."))
+  if opener == "?" { _ = player.press("?x") }  // Listing the keys pauses.
+  (screen, sandbox) = (player.frame().runs(), player.app.sandbox)
+  for key in alt_keys() {
+    _ = player.press(opener + key)
+    is_same = player.frame().runs() == screen and player.app.sandbox == sandbox
+    expect (key, is_same, player.session.has_quit()) == (key, true, false)
+  }
+}
+
 test "s scatters new cells, on a grid that fits the window" {
   var player = Player.new()
   first = player.grid()
