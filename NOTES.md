@@ -35,7 +35,7 @@ The spec doesn't settle these. Each says what's built, and what could be instead
 - The title's count of live cells, and the cursor's line and color, are about the history that's showing. With both showing, the count is the new history's, and the cursor is about the old one, which is the one that a flip changes.
 - Moving the cursor pauses. In a challenge it also goes back to generation 0.
 - A wipe pauses, and so does listing the keys. Any key closes that list, and does nothing else unless it's `q` or one of the terminal's own, such as Ctrl-C.
-- Alt and a key are read as Esc and then that key, so they leave a challenge.
+- A key that's held with Alt does nothing, except close that list. That goes for `q` and Ctrl-C too. Alt-Esc is the exception, since a terminal sends it as Esc twice.
 - A change has taken over while at least 12 of the grid's 16 regions, 4 by 4, hold a difference, however few cells that is.
 - The chart runs from the flip to the present. A bar for several generations shows the largest count, and a healed change stops being squeezed once it's down to half the chart.
 - A challenge is on a grid of 27 by 16, with a patch of 3 by 3. Level n has its deadline at generation n + 1, up to 12. Odd levels ask for an empty patch and even ones for a live one, where the grid allows it.

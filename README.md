@@ -55,6 +55,8 @@ A cell that's alive only in the new history is `++`, or `#+` in the patch. One t
 | `a` | Show a challenge's answer |
 | `?`, `q` | List the keys, and quit |
 
+A key that's held with Alt does nothing, except close the list of keys. Terminals send it as Esc and that key, so an Esc that's followed by another key within 50 ms may count as Alt. Alt-Esc can't be told from Esc pressed twice.
+
 ## What's proved
 These hold for every grid, rule and flip. They're about what the game works out. Which action a key stands for is only tested. So is the way that results reach the screen, except where a rule says more.
 

@@ -94,6 +94,13 @@ test "an Alt key leaves a challenge as it is, and free play too once Esc has gon
   expect screen.words().list() == player.press("z").words().list()
 }
 
+test "with Alt held too, Ctrl-C and Ctrl-Z only close the list of keys" {
+  run_as_written()
+  Env.arguments = ["--seed", "3"]
+  screen = screen_after(each("", "?") + each("\x1b\x03", "\x1b\x1a") + ">")
+  expect screen.contains("generation 10 ") and Stdout.out.utf8_lossy().count("\x1b[?1049l") == 1
+}
+
 test "a seed that isn't a number is refused" {
   Env.arguments = ["--seed", "many"]
   expect main() == 2 and Terminal.mode is :normal

@@ -87,7 +87,8 @@ test "l goes through the look-aheads, with no outcome from before" {
 
 test "the look-ahead is kept while the map is closed, and for other cells" {
   var player = Player.new()
-  expect player.press("mlms>c" + escape + "m").contains("Map: 400 generations on")
+  _ = player.press("mlms>c" + escape)
+  expect player.press("m").contains("Map: 400 generations on")
 }
 
 test "with the map closed or in a challenge, its keys give a notice and change nothing else" {
@@ -100,7 +101,7 @@ test "with the map closed or in a challenge, its keys give a notice and change n
   var player = part_way(">"), without = part_way(">")
   (screen, wanted) = (player.press(setup + key).lines(), without.press(setup).lines())
   expect screen[23].contains(notice) and screen[..23] == wanted[..23]
-  expect player.press(escape + "m") == without.press(escape + "m")
+  for keys in [escape, "m"] { expect player.press(keys) == without.press(keys) }
   expect player.app.sandbox == without.app.sandbox and player.app.map() == without.app.map()
 }
 

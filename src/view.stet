@@ -11,7 +11,8 @@ import ./sidebar
 import ./status
 import ./verdict { judge }
 
-pub const options = ui.Options { uses_mouse: false, uses_alt: false }
+// Without `uses_alt`, a key that's held with Alt would arrive as Esc and then that key.
+pub const options = ui.Options { uses_mouse: false, uses_alt: true }
 
 const chart_rows = 4
 
