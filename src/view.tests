@@ -1,5 +1,5 @@
 import ./board { Look }
-import ./challenge
+import ./challenge { Puzzle }
 import ./grid { Cell }
 import ./player { Player, right, shift_left, up }
 import ./preset { Preset }
@@ -162,6 +162,33 @@ test "a challenge is missed, solved, and followed by a harder one" {
   expect screen.contains("Solved") and screen.contains("Tries: 2") and screen.contains("paused")
   expect tiles_on(screen).all((_, tile) => not tile.contains("#"))
   expect player.press("c").contains("Challenge 2")
+}
+
+// Tries every flip, and counts those that leave the patch as asked.
+fn flips_that_work(puzzle: Puzzle) -> Int {
+  square(0, 0, challenge.width).count(flip => {
+    end = puzzle.start.value.flipped(flip).after(puzzle.rule, puzzle.deadline)
+    square(puzzle.patch.x, puzzle.patch.y, 3).any(cell => end.is_alive(cell))
+      == (puzzle.goal is :alive)
+  })
+}
+
+test "from 1 to 20 flips solve each of a preset's challenges, and the panel says how many" {
+  set_time_limit(120s)
+  preset = each(Preset.all)
+  var player = Player.new(seed: 3), counts = List<Int>()
+  _ = player.press("p".repeat(Int(preset)))
+  for level in 1..=13 {
+    screen = player.press("c")
+    count = flips_that_work(player.challenge().puzzle)
+    expect screen.contains("Challenge {level}\n") and 1 <= count <= 20
+    expect screen.contains(" {count.with_noun("flip works", "flips work")}. Tries: 0")
+    counts.push(count)
+    player.aim_at(player.challenge().solution)
+    expect player.press("f>>").contains("Solved")
+  }
+
+  if preset is :amoeba { expect counts[..3] == [6, 7, 6] }
 }
 
 test "the answer can be shown, but doesn't earn a level" {
