@@ -27,6 +27,12 @@ pub spec fn ends_well(puzzle: Puzzle, first: Grid) -> Bool {
   }
 }
 
+// How many of the grid's cells solve the puzzle when they're flipped.
+spec fn count_solutions(puzzle: Puzzle) -> Int {
+  start = puzzle.start.value
+  cells(start.width, start.height).count(flip => ends_well(puzzle, start.flipped(flip)))
+}
+
 pub type Challenge {
   pub readonly puzzle: Puzzle,
   pub readonly solution: Cell,
@@ -37,6 +43,9 @@ pub type Challenge {
   claim @puzzle.start.value.has(@solution)
   claim ends_well(@puzzle, @puzzle.start.value.flipped(@solution))
   claim not ends_well(@puzzle, @puzzle.start.value)
+  // None is a giveaway, and the count that the player is told is the true one.
+  claim count_solutions(@puzzle) <= 20
+  claim @solution_count == count_solutions(@puzzle)
 
 pub fn Puzzle.marks(self, cell: Cell) -> Bool {
   // The cells that are drawn as the patch are the nine that `ends_well` judges.
@@ -175,6 +184,12 @@ fn best_challenge(
   Challenge.verified(best, flips[rng.below(flips.size)], flips.size)
 }
 
+// Returns every cell of a rectangle once, in reading order.
 fn cells(across: Size, down: Size) -> List<Cell> {
+  claim result.size == across * down
+  claim every at, cell in result {
+    cell.x < across and cell.y < down and at == cell.y * across + cell.x
+  }
+
   List.filled_by(across * down, i => Cell { x: i % across, y: i / across })
 }
