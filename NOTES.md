@@ -21,6 +21,7 @@ The spec doesn't settle these. Each says what's built, and what could be instead
 13. The second hint is a square of 3 by 3 within the first, and never moves once it's shown.
 14. Asking for hints never changes a challenge's cells, patch, goal or deadline, and never costs me a level.
 15. A game that I bring back is exactly the one that was replaced, and Backspace itself never loses a game.
+16. No more than 20 flips solve any challenge.
 
 ## Other rules
 - A scatter or a wipe makes a grid that fits the window, and is at least 16 by 16. A resize keeps the grid, and a board that's too small for it scrolls with the cursor.
@@ -39,6 +40,7 @@ The spec doesn't settle these. Each says what's built, and what could be instead
 - A change has taken over while at least 12 of the grid's 16 regions, 4 by 4, hold a difference, however few cells that is.
 - The chart runs from the flip to the present. A bar for several generations shows the largest count, and a healed change stops being squeezed once it's down to half the chart.
 - A challenge is on a grid of 27 by 16, with a patch of 3 by 3. Level n has its deadline at generation n + 1, up to 12. Odd levels ask for an empty patch and even ones for a live one, where the grid allows it.
+- A challenge that more than 20 flips solve is passed over, for the other goal on the same cells, or else for other cells. Every preset has challenges at every level.
 - A patch is alive if at least one of its cells is.
 - A challenge's flip is made at generation 0.
 - Any flip that works solves a challenge, and there's no limit on tries. Solving it raises the level, even after a hint, but not after the answer was shown, when any flip that works is called "Answer". The level never falls, even under a new rule.

@@ -21,7 +21,7 @@ Press `m` for a map of what flipping each cell would come to, 100 generations la
 | Zoomed in, empty | `.` | `o` | `+` | `X` | `?` |
 | Zoomed in, alive | `.█` | `o█` | `+█` | `X█` | `?█` |
 
-Press `c` for a challenge under the current rule: find one flip, at generation 0, that leaves the purple patch alive or empty at a given generation. Each one that you solve makes the next look further ahead, up to 12 generations.
+Press `c` for a challenge under the current rule: find one flip, at generation 0, that leaves the purple patch alive or empty at a given generation. Each one that you solve makes the next look further ahead, up to 12 generations. No more than 20 flips solve any of them.
 
 While you aim, a green square marks where to look, and a hint makes it 5 by 5. Asking again gives a closer hint of 3 by 3: the middle of the first or, if no flip there works, a corner of it where one does. Hints never cost you a level.
 
@@ -78,6 +78,7 @@ These hold for every grid, rule and flip. They're about what the game works out.
 
 **Challenges**
 - Every challenge has a flip that solves it, and isn't solved by doing nothing. That holds because both cases are run whenever a challenge is made, and one that fails is thrown away. That one is found at all is only tested.
+- No more than 20 flips solve a challenge, and its count of the flips that work is exact. That the panel shows that count is only tested.
 - A challenge is 27 by 16, and has the rule of free play. Level n has its deadline at generation n + 1, up to 12.
 - A challenge is judged solved exactly when its deadline has come and your flip left the patch as asked. Just then its verdict says "Solved", unless the answer has been shown.
 - It earns one level when it's run to its deadline and solved before its answer has been shown, and in no other way. Leaving it or skipping it doesn't change the level, and a level is never lost.
@@ -111,7 +112,7 @@ The rules about cells leave out the cursor's. The rest of the zoomed-in board is
 - The built program is timed: a whole map at 80 by 24, and the average key while a map fills in at 200 by 60.
 - That the colors can be told apart, and that the cells have the hues that are named above, on a terminal with 256 colors. The map's hues aren't tested, only that they differ. With 16, only that they stay different is tested, and the shade of a flip's reach shows only when zoomed in. With none, the characters are tested.
 - What each key does beyond the above, such as how far it moves in time, the speeds, the presets and the size of a new grid.
-- That a challenge is found for each well-known rule, which goal it has, and how many flips solve it.
+- That a challenge is found for each well-known rule at levels 1 to 13, and which goal it has.
 - The shade of a flip's reach, the heights of the chart's bars, the timeline and the legend.
 
 ## What's checked as it runs

@@ -1,6 +1,6 @@
 // Puzzles that ask for one flip, at generation 0, that leaves a patch alive or empty at a deadline.
 import random { Rng }
-import ./automaton { lives }
+import ./automaton { becomes, lives }
 import ./grid { Cell, Grid }
 import ./light_cone { is_within }
 import ./rule { Rule }
@@ -101,8 +101,9 @@ pub fn Puzzle.can_be_solved_near(self, middle: Cell, reach: Size) -> Bool {
   false
 }
 
-// The only way to make a Challenge. It runs the flip, so the search below needn't be trusted.
+// The only way to make a Challenge. It runs the flip, so the search only has to prove its count.
 fn Challenge.verified(take puzzle: Puzzle, solution: Cell, solution_count: Size) -> Challenge? {
+  proved require solution_count == count_solutions(puzzle) and solution_count <= max_solution_count
   claim if result is some(made) { made.puzzle == puzzle }
 
   start = puzzle.start.value
@@ -115,8 +116,9 @@ const scatters_to_try = 24
 
 // With this many right answers a challenge is neither a giveaway nor a needle in a haystack.
 const ideal_solution_count = 6
+const max_solution_count = 20
 
-// Returns none if it finds no flip that matters, as under a rule that kills every cell.
+// Returns none if it finds only giveaways, or no flip that matters, as when every cell dies.
 pub fn Challenge.make(rule: Rule, level: Level, edit rng: Rng) -> Challenge? {
   // It's played under the rule that was chosen, and level n ends at generation n + 1, up to 12.
   claim if result is some(made) {
@@ -153,26 +155,28 @@ fn best_challenge(
   wanted: Goal,
   edit rng: Rng,
 ) -> Challenge? {
+  require start.value.width == width, start.value.height == height
   claim if result is some(made) {
     made.puzzle.start == start and made.puzzle.rule == rule and made.puzzle.deadline == deadline
   }
 
   untouched = start.value.after(rule, deadline)
-  var runs = List<(Cell, Grid)>()
-  for flip in cells(width, height) {
-    runs.push((flip, start.value.flipped(flip).after(rule, deadline)))
-  }
+  runs = cells(width, height).map(flip => (flip, start.value.flipped(flip).after(rule, deadline)))
 
   var candidates = List<(Puzzle, List<Cell>)>()
   for patch in cells(width - patch_side + 1, height - patch_side + 1) {
-    invariant every (each, _) in candidates {
-      each.start == start and each.rule == rule and each.deadline == deadline
+    invariant every (each, flips) in candidates {
+      each.start == start
+        and each.rule == rule
+        and each.deadline == deadline
+        and flips.size == count_solutions(each)
+        and flips.size <= max_solution_count
     }
 
     goal: Goal = if is_empty(untouched, patch) { :alive } else { :empty }
     puzzle = Puzzle { start, rule, patch, goal, deadline }
-    solutions = runs.filter_map(((flip, end)) => if puzzle.is_met_by(end) { flip } else { none })
-    if not solutions.is_empty() { candidates.push((puzzle, solutions)) }
+    solutions = puzzle.solutions_among(runs)
+    if 1 <= solutions.size <= max_solution_count { candidates.push((puzzle, solutions)) }
   }
 
   // A patch near the middle is easier to think about than one whose surroundings wrap.
@@ -182,6 +186,19 @@ fn best_challenge(
   })
 
   Challenge.verified(best, flips[rng.below(flips.size)], flips.size)
+}
+
+// Each run is a flip, and the grid that it leads to at the deadline.
+fn Puzzle.solutions_among(self, runs: [(Cell, Grid)]) -> List<Cell> {
+  spec start = @start.value
+  spec flips = cells(start.width, start.height)
+  proved require runs.size == flips.size and every at, (flip, end) in runs {
+    flip == flips[at] and becomes(start.flipped(flip), @rule, @deadline, end)
+  }
+
+  claim result.size == count_solutions(self)
+
+  runs.filter_map(((flip, end)) => if @is_met_by(end) { flip } else { none })
 }
 
 // Returns every cell of a rectangle once, in reading order.

@@ -53,6 +53,11 @@ test "the goals take turns, and the deadline grows to a limit" {
     == [(:empty, 2), (:alive, 3), (:empty, 4), (:empty, 12), (:alive, 12)]
 }
 
+test "a goal loses its turn if it would be a giveaway" {
+  challenge = made(Preset.amoeba.rule, 8) else panic("none was found")
+  expect challenge.puzzle.goal is :empty and challenge.solution_count <= 20
+}
+
 test "the number of solutions is right" {
   challenge = made(life, each(1, 2)) else panic("none was found")
   expect cells(width, height).count(flip => solves(challenge.puzzle, flip))
@@ -67,8 +72,9 @@ test "there's no challenge if no flip matters" {
 test "a flip that doesn't work, or isn't needed, makes no challenge" {
   start = Frozen.of(grid_of([".....", ".###.", ".....", ".....", "....."]))
   puzzle = Puzzle { start, rule: life, patch: Cell { x: 1, y: 0 }, goal: :empty, deadline: 2 }
-  expect Challenge.verified(puzzle, Cell { x: 1, y: 1 }, 1) is not none
-  expect Challenge.verified(puzzle, Cell { x: 0, y: 4 }, 1) is none
+  count = cells(5, 5).count(flip => puzzle.run_from(start.value.flipped(flip)))
+  expect Challenge.verified(puzzle, Cell { x: 1, y: 1 }, count) is not none
+  expect Challenge.verified(puzzle, Cell { x: 0, y: 4 }, count) is none
   expect Challenge.verified(Puzzle { ..puzzle, goal: :alive }, Cell { x: 0, y: 4 }, 1) is none
 }
 
