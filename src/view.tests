@@ -354,6 +354,21 @@ test "a second hint drops a missed flip, and stays until the next challenge" {
   expect player.marked() == square(11, 7, 3)
 }
 
+test "the answer is in the square that the hints have left" {
+  (seed, keys, x, y) = each(
+    (24, "chha", 6, 13),
+    (24, "cha", 7, 13),
+    (24, "ca", 7, 13),
+    (24, "cahha", 6, 13),
+    (3, "chha", 10, 4),
+  )
+  var player = Player.new(seed: seed)
+  expect player.press(keys).contains("Cursor {x},{y}:")
+  expect player.app.experiment().change?.cell == Cell { x, y }
+  expect player.wait(1s)
+    .contains("Answer: the patch is empty at generation 2. Press c for another.")
+}
+
 test "a second hint wraps at the edge" {
   var player = Player.new(seed: 3)
   expect player.press("ppp").contains("Amoeba")
