@@ -288,6 +288,11 @@ pub fn App.apply(edit self, action: Action) {
   // A level that was earned is never lost.
   claim @next_level() >= (old self).next_level()
 
+  // The answer is flipped at the cursor. It works, and is in the square of where to look.
+  claim if action is :answer and @round is some(round) {
+    round.shows_a_marked_solution() and @experiment().change?.cell == @cursor
+  }
+
   // Once the answer has been asked for, that challenge can't earn a level.
   claim if action is :answer and @round is some(round) { round.saw_answer }
   claim if old @round is some(before) and before.saw_answer and action is not :new_challenge {

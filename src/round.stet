@@ -110,8 +110,18 @@ fn narrow(played: Challenge, middle: Cell) -> Cell {
   corners.min_by(corner => grid.distance(corner, played.solution)) else panic("there are four")
 }
 
+pub spec fn Round.shows_a_marked_solution(self) -> Bool {
+  puzzle = @attempt.challenge.puzzle
+  @attempt.experiment.change is some(change)
+    and @is_worth_trying(change.cell)
+    and ends_well(puzzle, puzzle.start.value.flipped(change.cell))
+}
+
 pub fn Round.show_answer(edit self) {
   claim @saw_answer
+
+  // The answer works, and is in the square of where to look.
+  claim @shows_a_marked_solution()
 
   @saw_answer = true
   @attempt.flip(@attempt.challenge.solution)
