@@ -1,10 +1,5 @@
 # Notes
 
-## Open questions
-The spec doesn't settle these. Each says what's built, and what could be instead.
-1. Where should the second hint be when no flip in the first hint's middle nine cells works? That's so in about a third of first challenges in Life, such as with `--seed 3`, and dropping the outer ring would then break rule 8. Just then, the second hint is a 3 by 3 corner of the first that holds the answer. To have it always in the middle, either the first hint or rule 8 would have to change.
-2. Should `a` choose a flip inside the second hint? It shows the flip that the challenge was made from, whatever hints were given. That can be in the dropped ring, when another flip works in the middle, as with `--seed 24`.
-
 ## Rules that must always hold
 1. Every cell is born, survives or dies by the rule that I chose, and the grid wraps at all four edges.
 2. Rewinding shows me exactly what happened, and my flip never alters the old history.
@@ -22,6 +17,7 @@ The spec doesn't settle these. Each says what's built, and what could be instead
 14. Asking for hints never changes a challenge's cells, patch, goal or deadline, and never costs me a level.
 15. A game that I bring back is exactly the one that was replaced, and Backspace itself never loses a game.
 16. No more than 20 flips solve any challenge.
+17. The answer that I'm shown works, and is in the square of where to look.
 
 ## Other rules
 - A scatter or a wipe makes a grid that fits the window, and is at least 16 by 16. A resize keeps the grid, and a board that's too small for it scrolls with the cursor.
@@ -45,7 +41,8 @@ The spec doesn't settle these. Each says what's built, and what could be instead
 - A challenge's flip is made at generation 0.
 - Any flip that works solves a challenge, and there's no limit on tries. Solving it raises the level, even after a hint, but not after the answer was shown, when any flip that works is called "Answer". The level never falls, even under a new rule.
 - The "where to look" square is every cell near enough to affect the patch by the deadline. A hint replaces it with a square of 5 by 5, and a second hint with one of 3 by 3, which any later `h` shows again. All three wrap at the edges. A hint stays for the rest of its challenge, and each new challenge begins with none.
-- The second hint drops the first's outer ring, if any flip in the nine cells that are left works. Otherwise it's a corner of the first that holds the answer. It uses no random numbers, so it doesn't change the challenges that follow.
+- The second hint drops the first's outer ring, if any flip in the nine cells that are left works. Otherwise it's a corner of the first that holds the flip that the challenge was made from. It uses no random numbers, so it doesn't change the challenges that follow.
+- `a` shows the flip that the challenge was made from, if that's in the square as my hints have left it. Otherwise it shows the first flip in the square that works, in the grid's reading order, even where the square wraps.
 - Asking for any hint drops the flip, goes back to generation 0 and shows both histories. The cursor stays where it is, and it doesn't count as a try.
 - If no challenge is found for a rule, the game says so and changes nothing. A challenge is always shown close up.
 - A challenge starts at half of free play's speed, and the next one keeps the speed of the last. Esc brings back free play's speed, its choice of history and its map, which isn't worked on meanwhile. Challenges and scatters draw on the same random numbers.

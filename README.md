@@ -23,7 +23,7 @@ Press `m` for a map of what flipping each cell would come to, 100 generations la
 
 Press `c` for a challenge under the current rule: find one flip, at generation 0, that leaves the purple patch alive or empty at a given generation. Each one that you solve makes the next look further ahead, up to 12 generations. No more than 20 flips solve any of them.
 
-While you aim, a green square marks where to look, and a hint makes it 5 by 5. Asking again gives a closer hint of 3 by 3: the middle of the first or, if no flip there works, a corner of it where one does. Hints never cost you a level.
+While you aim, a green square marks where to look, and a hint makes it 5 by 5. Asking again gives a closer hint of 3 by 3: the middle of the first or, if no flip there works, a corner of it where one does. Hints never cost you a level, and the answer that `a` shows is always in the square that they've left.
 
 Each kind of cell has its own characters, so the board can be read without color:
 
@@ -84,6 +84,7 @@ These hold for every grid, rule and flip. They're about what the game works out.
 - It earns one level when it's run to its deadline and solved before its answer has been shown, and in no other way. Leaving it or skipping it doesn't change the level, and a level is never lost.
 - The square of where to look is exactly the cells near enough to affect the patch in time. After one hint it's a square of 5 by 5, and after more it's one of 3 by 3 within that. Each of the three holds a flip that solves the challenge.
 - The second hint is the middle of the first exactly when a flip there works. That it's otherwise a corner is only tested.
+- The answer that you're shown solves the challenge, is in the square of where to look, and is flipped at the cursor. Which one it is, when several are, is only tested.
 - A challenge begins with no hint, and neither hint moves once it's shown.
 - Asking for a hint changes nothing of a challenge's cells, patch, goal or deadline, and costs neither a try nor a level. It drops the flip, pauses at generation 0 with both histories showing, and leaves the cursor where it is.
 

@@ -577,7 +577,6 @@ fn App.hint(edit self) {
 
 fn App.answer(edit self) {
   edit round = @round else return
-  round.show_answer()
-  @cursor = round.attempt.challenge.solution
+  @cursor = round.show_answer()
   @watch()
 }

@@ -77,28 +77,46 @@ fn Puzzle.run_from(self, first: Grid) -> Bool {
   @is_met_by(first.after(@rule, @deadline))
 }
 
-// Whether any flip within `reach` of `middle` solves the puzzle.
-pub spec fn has_solution_near(puzzle: Puzzle, middle: Cell, reach: Int) -> Bool {
+// Whether this flip is within `reach` of `middle`, and solves the puzzle.
+spec fn is_solution_near(puzzle: Puzzle, middle: Cell, reach: Int, flip: Cell) -> Bool {
   start = puzzle.start.value
-  any flip: Cell {
-    start.has(flip)
-      and is_within(start, middle, reach, flip.x, flip.y)
-      and ends_well(puzzle, start.flipped(flip))
-  }
+  start.has(flip)
+    and is_within(start, middle, reach, flip.x, flip.y)
+    and ends_well(puzzle, start.flipped(flip))
 }
 
-pub fn Puzzle.can_be_solved_near(self, middle: Cell, reach: Size) -> Bool {
-  claim result == has_solution_near(self, middle, reach)
+pub spec fn has_solution_near(puzzle: Puzzle, middle: Cell, reach: Int) -> Bool {
+  any flip: Cell { is_solution_near(puzzle, middle, reach, flip) }
+}
 
-  start = @start.value
-  for y in 0..start.height {
-    for x in 0..start.width {
-      flip = Cell { x, y }
-      if start.distance(middle, flip) <= reach and @run_from(start.flipped(flip)) { return true }
+// It's the first in the grid's reading order, even if the square wraps.
+pub fn Puzzle.first_solution_near(self, middle: Cell, reach: Size) -> Cell? {
+  claim (result is not none) == has_solution_near(self, middle, reach)
+  claim if result is some(first) {
+    is_solution_near(self, middle, reach, first) and every other: Cell {
+      if is_solution_near(self, middle, reach, other) { (first.y, first.x) <= (other.y, other.x) }
     }
   }
 
-  false
+  start = @start.value
+  for y in 0..start.height {
+    invariant every other: Cell {
+      if is_solution_near(self, middle, reach, other) { other.y >= y }
+    }
+
+    for x in 0..start.width {
+      invariant every other: Cell {
+        if is_solution_near(self, middle, reach, other) {
+          other.y > y or (other.y == y and other.x >= x)
+        }
+      }
+
+      flip = Cell { x, y }
+      if start.distance(middle, flip) <= reach and @run_from(start.flipped(flip)) { return flip }
+    }
+  }
+
+  none
 }
 
 // The only way to make a Challenge. It runs the flip, so the search only has to prove its count.

@@ -100,7 +100,7 @@ pub fn Round.give_hint(edit self, edit rng: Rng) {
 // Returns the middle of the second hint, given the first's. It only differs if dropping the outer
 // ring would leave no flip that works.
 fn narrow(played: Challenge, middle: Cell) -> Cell {
-  if played.puzzle.can_be_solved_near(middle, closer_hint_reach) { return middle }
+  if played.puzzle.first_solution_near(middle, closer_hint_reach) is not none { return middle }
 
   // It's always a corner. If a side were taken whenever it would do, a corner would give the answer
   // away.
@@ -117,14 +117,26 @@ pub spec fn Round.shows_a_marked_solution(self) -> Bool {
     and ends_well(puzzle, puzzle.start.value.flipped(change.cell))
 }
 
-pub fn Round.show_answer(edit self) {
+// Flips the answer, and returns it.
+pub fn Round.show_answer(edit self) -> ignorable Cell {
   claim @saw_answer
 
   // The answer works, and is in the square of where to look.
   claim @shows_a_marked_solution()
 
+  answer = @answer()
   @saw_answer = true
-  @attempt.flip(@attempt.challenge.solution)
+  @attempt.flip(answer)
+  answer
+}
+
+fn Round.answer(self) -> Cell {
+  played = @attempt.challenge
+  if @is_worth_trying(played.solution) { return played.solution }
+
+  // `square_holds_a_solution` proves both of these.
+  middle = @closer_hint else panic("only the second hint can leave that flip out")
+  played.puzzle.first_solution_near(middle, closer_hint_reach) else panic("it holds a solution")
 }
 
 pub fn Round.next_level(self) -> Level {

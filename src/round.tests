@@ -66,7 +66,7 @@ fn Round.is_solved_by(self, cell: Cell) -> Bool {
   played.attempt.is_solved()
 }
 
-test "wherever the first hint is, the second holds a flip that works, and is its middle if it can be" {
+test "wherever the first hint is, the second holds the answer, and is its middle if it can be" {
   set_time_limit(120s)
   (preset, level) = (each(Preset.all), each(1, 4))
   var rng = random.new(level)
@@ -84,5 +84,10 @@ test "wherever the first hint is, the second holds a flip that works, and is its
 
     inner = Set.of(List.filled_by(9, i => grid.moved(middle, i % 3 - 1, i / 3 - 1)))
     expect (second == inner) == inner.any(cell => round.is_solved_by(cell))
+
+    // `square` lists its cells in the grid's reading order.
+    first_that_works = second.keys().first_where(cell => round.is_solved_by(cell))
+    expect round.show_answer()
+      == if second.has(found.solution) { found.solution } else { first_that_works }
   }
 }
