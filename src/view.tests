@@ -491,6 +491,21 @@ test "a challenge shows all of a long rule" {
   expect player.press("1245678\t014567c").contains("B12345678/S01234567")
 }
 
+test "a thousand tries show whole, and push no other line off the panel" {
+  var player = Player.new(seed: 24)
+  expect player.press("c").contains("6 flips work. Tries: 0")
+  before = player.press("f".repeat(999)).lines()
+  expect before[7].ends_with("6 flips work. Tries: 999")
+
+  screen = player.press("ff").lines()
+  expect screen[7].ends_with(" 6 work. Tries: 1,001")
+  expect screen[..7] == before[..7] and screen[8..] == before[8..]
+
+  solved = player.try_flip(Cell { x: 6, y: 13 })
+  expect solved.contains("Tries: 1,002") and solved.contains("Cursor 6,13:")
+  expect solved.contains("Solved: the patch is empty at generation 2. Press c for another.")
+}
+
 // A rule that has all 18 counts fills the grid whatever is flipped, so it has no challenge.
 test "no words are cut off in a window of 80 by 24, however long the rule is" {
   set_time_limit(120s)
