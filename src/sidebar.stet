@@ -71,10 +71,11 @@ fn briefing(round: Round) {
     if puzzle.goal is :alive { "One live cell is enough." } else { "No cell in it may live." },
     style: muted,
   )
-  ui.label(
-    "{challenge.solution_count.with_noun("flip works", "flips work")}. Tries: {round.tries}",
-    style: muted,
-  )
+  ui.label(tally(challenge.solution_count, round.tries), style: muted)
+}
+
+fn tally(solution_count: Size, tries: Size) -> Text {
+  "{solution_count.with_noun("flip works", "flips work")}. Tries: {tries}"
 }
 
 // The longest rules only fit without their label.
