@@ -40,6 +40,7 @@
 - A patch is alive if at least one of its cells is.
 - A challenge's flip is made at generation 0.
 - Any flip that works solves a challenge, and there's no limit on tries. Solving it raises the level, even after a hint, but not after the answer was shown, when any flip that works is called "Answer". The level never falls, even under a new rule.
+- The panel shows the count of flips that work and the tries whole, on one line, up to 999,999 tries. Where `6 flips work. Tries: 999` wouldn't fit, it says `6 work. Tries: 1,001`.
 - The "where to look" square is every cell near enough to affect the patch by the deadline. A hint replaces it with a square of 5 by 5, and a second hint with one of 3 by 3, which any later `h` shows again. All three wrap at the edges. A hint stays for the rest of its challenge, and each new challenge begins with none.
 - The second hint drops the first's outer ring, if any flip in the nine cells that are left works. Otherwise it's a corner of the first that holds the flip that the challenge was made from. It uses no random numbers, so it doesn't change the challenges that follow.
 - `a` shows the flip that the challenge was made from, if that's in the square as my hints have left it. Otherwise it shows the first flip in the square that works, in the grid's reading order, even where the square wraps.

@@ -74,8 +74,11 @@ fn briefing(round: Round) {
   ui.label(tally(challenge.solution_count, round.tries), style: muted)
 }
 
+// Many tries only fit without the word "flips".
 fn tally(solution_count: Size, tries: Size) -> Text {
-  "{solution_count.with_noun("flip works", "flips work")}. Tries: {tries}"
+  tried = "Tries: {tries.with_commas()}"
+  line = "{solution_count.with_noun("flip works", "flips work")}. {tried}"
+  if line.size <= width { line } else { "{solution_count.with_noun("works", "work")}. {tried}" }
 }
 
 // The longest rules only fit without their label.
