@@ -96,6 +96,11 @@ These hold for every grid, rule and flip. They're about what the game works out.
 - Free play's starting cells change only when you set it up, as by scattering, wiping or drawing, or bring back a game. Its flip changes only then, or when you flip or undo.
 - Free play's histories, speed, choice of history and map are the same after a challenge as before it. Nothing that you do in a challenge changes free play's zoom or density.
 
+**Bringing back a game**
+- Each way of setting up that replaces free play's game keeps it as the newest, with both histories, its density and its cursor. Only the oldest of 20 is dropped for it. Nothing else changes the kept games, except bringing one back.
+- The game that's brought back is exactly the newest that was kept, and is paused. The one that it leaves becomes the oldest, so none is lost. The speed, the zoom and the choice of history stay, and an open map stays open.
+- With nothing kept, or in a challenge, asking gives a notice, and changes neither the game nor the kept ones.
+
 **The board and the chart**
 - Zoomed out, when the grid fits the window, a cell is only ever drawn in its place and in its own color. That color tells which of the histories on show it's alive in or, on the map, its kind of outcome.
 - The rows and columns that are chosen for a board that scrolls skip none. That it follows the cursor is only tested.

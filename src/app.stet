@@ -173,6 +173,20 @@ spec fn App.free_play_settings(self) -> (Gear, Lens) {
   if @round is none { (@gear, @lens) } else { @set_aside }
 }
 
+// Whether this action replaces free play's game with a new one.
+spec fn App.is_replaced_by(self, action: Action) -> Bool {
+  @round is none and match action {
+    :set_up(:switch_part) => false
+    :set_up(:draw) => @sandbox.generation() == 0
+    :set_up(_) => true
+    else => false
+  }
+}
+
+spec fn App.is_playing(self, game: Game) -> Bool {
+  @sandbox == game.sandbox and @density == game.density and @cursor == game.cursor
+}
+
 pub fn App.apply(edit self, action: Action) {
   // App.new makes both of these true, and every change keeps them so.
   claim if has_current_map(old self) { has_current_map(self) }
@@ -315,6 +329,43 @@ pub fn App.apply(edit self, action: Action) {
       and @sandbox.change is none
   }
 
+  // A game that's replaced is kept as the newest, and only the oldest of 20 makes room for it.
+  claim if (old self).is_replaced_by(action) {
+    @kept.size == min(old @kept.size + 1, 20)
+      and (old self).is_playing(@kept[0].value)
+      and every at in 1..@kept.size { @kept[at] == (old @kept)[at - 1] }
+  }
+
+  // No other action replaces a game or disturbs the kept ones, except bringing one back.
+  claim if not (old self).is_replaced_by(action) and action is not :bring_back {
+    @kept == old @kept
+      and @sandbox.original.start == (old @sandbox).original.start
+      and @sandbox.original.rule == (old @sandbox).original.rule
+  }
+
+  // That brings back exactly the newest, paused. It loses none: the one it leaves is the oldest.
+  spec can_bring_back = old @round is none and old @kept.size > 0
+  claim if action is :bring_back and can_bring_back {
+    @is_playing((old @kept)[0].value)
+      and @motion is :paused
+      and @kept.size == old @kept.size
+      and (old self).is_playing(@kept[@kept.size - 1].value)
+      and every at in 1..@kept.size { @kept[at - 1] == (old @kept)[at] }
+  }
+
+  claim if action is :bring_back and not can_bring_back {
+    @notice is not none
+      and @kept == old @kept
+      and (@sandbox, @density, @cursor) == (old @sandbox, old @density, old @cursor)
+      and @motion == old @motion
+  }
+
+  claim if action is :bring_back {
+    (@gear, @is_close_up, @lens) == (old @gear, old @is_close_up, old @lens)
+      and @is_map_open == old @is_map_open
+      and @round == old @round
+  }
+
   @notice = none
   if @round is none and closes_map(action) { @is_map_open = false }
 
@@ -405,7 +456,7 @@ pub fn App.tick(edit self) {
   claim if has_cursor_on_grid(old self) { has_cursor_on_grid(self) }
   claim if has_current_map(old self) { has_current_map(self) }
   claim @last_map == old @last_map and @is_map_open == old @is_map_open
-  claim @look_ahead == old @look_ahead
+  claim @look_ahead == old @look_ahead and @kept == old @kept
   claim is_same_setup(@sandbox, old @sandbox)
   claim if @round is not none { @sandbox == old @sandbox }
   claim @free_play_settings() == (old self).free_play_settings()
