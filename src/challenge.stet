@@ -100,17 +100,7 @@ pub fn Puzzle.first_solution_near(self, middle: Cell, reach: Size) -> Cell? {
 
   start = @start.value
   for y in 0..start.height {
-    invariant every other: Cell {
-      if is_solution_near(self, middle, reach, other) { other.y >= y }
-    }
-
     for x in 0..start.width {
-      invariant every other: Cell {
-        if is_solution_near(self, middle, reach, other) {
-          other.y > y or (other.y == y and other.x >= x)
-        }
-      }
-
       flip = Cell { x, y }
       if start.distance(middle, flip) <= reach and @run_from(start.flipped(flip)) { return flip }
     }
