@@ -10,10 +10,13 @@ const steps: List<(Text, Text)> = [
   ("<,", "generation 989 "),
   ("f.g", "Still apart: 1 cell differs"),
   (">".repeat(20), "generation 1189 "),
+  ("s".repeat(20), "generation 0 "),
+  ("\x7f".repeat(20), "generation 1189 "),
   ("ml", "Map: 400 generations on"),
   ("", " at generation "),
   ("c", "Challenge 1"),
   ("hv", "Showing the old history"),
+  ("\x1bf\x1bqv", "Showing the new history"),  // The Alt keys do nothing.
   ("h", "Marks of where to look"),
   ("a", "Answer: the patch is"),
 ]
