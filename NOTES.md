@@ -38,10 +38,10 @@
 - A challenge is on a grid of 27 by 16, with a patch of 3 by 3. Level n has its deadline at generation n + 1, up to 12. Odd levels ask for an empty patch and even ones for a live one, where the grid allows it.
 - A challenge that more than 20 flips solve is passed over, for the other goal on the same cells, or else for other cells. Every preset has challenges at every level.
 - A patch is alive if at least one of its cells is.
-- A challenge's flip is made at generation 0.
+- A challenge's flip is made at generation 0. Its verdict is about the new history, whichever is showing.
 - Any flip that works solves a challenge, and there's no limit on tries. Solving it raises the level, even after a hint, but not after the answer was shown, when any flip that works is called "Answer". The level never falls, even under a new rule.
 - The panel shows the count of flips that work and the tries whole, on one line, up to 999,999 tries. Where `6 flips work. Tries: 999` wouldn't fit, it says `6 work. Tries: 1,001`.
-- The "where to look" square is every cell near enough to affect the patch by the deadline. A hint replaces it with a square of 5 by 5, and a second hint with one of 3 by 3, which any later `h` shows again. All three wrap at the edges. A hint stays for the rest of its challenge, and each new challenge begins with none.
+- The "where to look" square is every cell near enough to affect the patch by the deadline. A hint replaces it with a square of 5 by 5, and a second hint with one of 3 by 3, which any later `h` shows again. All three wrap at the edges, and a hint may mark cells that are too far away to matter. A hint stays for the rest of its challenge, and each new challenge begins with none.
 - The second hint drops the first's outer ring, if any flip in the nine cells that are left works. Otherwise it's a corner of the first that holds the flip that the challenge was made from. It uses no random numbers, so it doesn't change the challenges that follow.
 - `a` shows the flip that the challenge was made from, if that's in the square as my hints have left it. Otherwise it shows the first flip in the square that works, in the grid's reading order, even where the square wraps.
 - Asking for any hint drops the flip, goes back to generation 0 and shows both histories. The cursor stays where it is, and it doesn't count as a try.

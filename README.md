@@ -13,7 +13,7 @@ Press Space to run, `r` to rewind, the arrows to aim and `f` to flip. Orange cel
 
 If a stray key scatters over your game, press Backspace. The last 20 games that `s`, `[`, `]`, `w`, `d`, `p` or a digit replaced are kept, and Backspace brings back the newest, paused. The game that it leaves becomes the oldest, so pressing on comes round to it again.
 
-Press `m` for a map of what flipping each cell would come to, 100 generations later. It fills in around the cursor, in a second or two at 80 by 24 and in some minutes at 200 by 60. The line below the board is about the cursor's cell.
+Press `m` for a map of what flipping each cell would come to, 100 generations later. It fills in around the cursor, in some seconds at 80 by 24 and in some minutes at 200 by 60. The line below the board is about the cursor's cell.
 
 | | Heals in one | Heals later | Still apart | Taken over | Not worked out |
 |-|-|-|-|-|-|
@@ -115,6 +115,7 @@ The rules about cells leave out the cursor's. The rest of the zoomed-in board is
 - The screen of free play: the board, the title, the verdict and the chart are compared with a plain model after each move. That's done on the grid that the game opens on, and on grids of up to 9 by 9 under random rules, in the overview and the close-up, scrolled and magnified.
 - A challenge's board and verdict are compared with the same model, for a row of flips in each of four challenges. The marks are read from the screen at levels 1 to 11, and in random challenges.
 - The map's board, legend and line are compared with the same model on small grids, and with known answers at 80 by 24. Which keys close it, its notices and its three look-aheads are tested too.
+- That a key with Alt does nothing, for every ASCII key but Esc, and for the arrows and Home. That the count of flips that work and up to 999,999 tries fit the panel.
 - The built program is timed: a whole map at 80 by 24, and the average key while a map fills in at 200 by 60.
 - That the colors can be told apart, and that the cells have the hues that are named above, on a terminal with 256 colors. The map's hues aren't tested, only that they differ. With 16, only that they stay different is tested, and the shade of a flip's reach shows only when zoomed in. With none, the characters are tested.
 - What each key does beyond the above, such as how far it moves in time, the speeds, the presets and the size of a new grid.

@@ -1,5 +1,7 @@
 # Reviews
 
+The questions that these two reviews put to the owner are closed. NOTES.md and README.md say what holds now.
+
 ## 2027-01-06, after the second hint (2287458)
 **No bug was found.**
 
