@@ -2,12 +2,8 @@
 import ./app { App }
 import ./experiment { Experiment }
 import ./grid { Cell }
-import ./player { Player, right }
-
-const backspace = "\x7f"
-const escape = "\x1b"
-const down = "\x1b[B"
-const left = "\x1b[D"
+import ./keyboard { backspace, down, escape, left, right, shift_left, shift_right, tab }
+import ./player { Player }
 
 // Reads the title's count of live cells.
 fn alive(screen: Str) -> Int {
@@ -29,7 +25,7 @@ test "a drawing that was scattered over comes back, and pressing on comes round 
 }
 
 test "both histories come back after an arrow key that arrived in two pieces" {
-  (rest_of_key, replaced) = each(("[C", 1), ("[1;2C", 3))
+  (key, replaced) = each((right, 1), (shift_right, 3))
   var player = Player.new(seed: 3)
   screen = player.press(">>f.>")
   before = player.frame().runs()
@@ -37,7 +33,7 @@ test "both histories come back after an arrow key that arrived in two pieces" {
   expect screen.contains("Still apart: 47 cells differ, in 3 of 16 regions. Flipped at 20.")
 
   _ = player.press(escape)
-  scattered = player.press(rest_of_key)
+  scattered = player.press(key.trim_prefix(escape))
   expect alive(scattered) == 429 and scattered.contains("Scatter: 25%")
 
   _ = player.press(backspace.repeat(replaced))
@@ -58,7 +54,7 @@ test "an open map stays open, and is about the game that came back" {
 }
 
 test "with nothing kept, or in a challenge, Backspace only gives a notice" {
-  (keys, notice) = each(("", "No game"), ("\t.d", "No game"), ("9 ", "No game"), ("scf", "Esc"))
+  (keys, notice) = each(("", "No game"), ("{tab}.d", "No game"), ("9 ", "No game"), ("scf", "Esc"))
   var player = Player.new(seed: 3)
   before = player.press(keys).lines()
   screen = player.press(backspace).lines()
@@ -115,10 +111,10 @@ fn press_and_follow(edit player: Player, edit kept: List<Snapshot>, key: Str) {
 type Step = set_up(u8) | play(u8) | bring_back | wait | resize(u8)
 type Scatters = Int where 0 <= it <= 22
 
-const set_up_keys = "s[]wdp0368\t"
+const set_up_keys = "s[]wdp0368{tab}"
 
 const play_keys: List<Text> =
-  " r.,><g-+fuvzmlcha9\x1b".char_list().map(c => "{c}") + [right, "\x1b[1;2D"]
+  " r.,><g-+fuvzmlcha9".char_list().map(c => "{c}") + [escape, right, shift_left]
 
 test "whatever is pressed, the last 20 games that were replaced come back exactly, in turn" (
   scatters: Scatters,

@@ -3,7 +3,11 @@ import sockets { FakeSignals }
 import system { FakeEnv, FakeLog, FakeStdin, FakeStdout }
 import unix { FakeTerminal }
 import extra/tui
+import ./keyboard { alt, backspace, ctrl, escape, left, right, shift_right, up }
 import ./player { Player }
+
+// The program sends this as it puts the terminal back.
+const leave_screen = "\x1b[?1049l"
 
 with Env = FakeEnv.new(),
   Log = FakeLog.new(),
@@ -23,7 +27,7 @@ test "q quits, and the terminal is put back" {
 
 test "Ctrl-C isn't a success, and works while the keys are listed too" {
   run_as_written()
-  Stdin.after(1s, each("\x03", "?\x03"))
+  Stdin.after(1s, each("", "?") + ctrl('c'))
   expect main() == 130
 }
 
@@ -46,7 +50,7 @@ fn screen_after(keys: Str) -> Text {
   expect main() == 0
 
   // The game's screen is gone once the terminal has been put back.
-  (drawn, some(_)) = Stdout.out.cut_bytes("\x1b[?1049l") else panic("it wasn't put back")
+  (drawn, some(_)) = Stdout.out.cut_bytes(leave_screen) else panic("it wasn't put back")
   var screen = tui.Pane.new(80, 24, 0)
   _ = screen.push(drawn)
   screen.frame(0).text()
@@ -69,9 +73,9 @@ test "Backspace brings back a game that the two pieces of a late arrow key scatt
   Env.arguments = ["--seed", "3"]
   Env.vars["TERM"] = "xterm-256color"
   Stdin.after(100ms, ">>f.>")
-  Stdin.after(500ms, "\x1b")
-  Stdin.after(580ms, "[C")
-  (keys, wanted) = each(("", "generation 0   429 alive"), ("\x7f", "generation 31   254 alive"))
+  Stdin.after(500ms, escape)
+  Stdin.after(580ms, right.trim_prefix(escape))
+  (keys, wanted) = each(("", "generation 0   429 alive"), (backspace, "generation 31   254 alive"))
   expect screen_after(keys + "x").contains(wanted)
 }
 
@@ -83,22 +87,22 @@ test "an Alt key leaves a challenge as it is, and free play too once Esc has gon
   _ = player.press(">f.>c")
   Stdin.after(100ms, ">f.>c")
   if each(false, true) {
-    Stdin.after(500ms, "\x1b")
-    free_play = player.press("\x1b")
+    Stdin.after(500ms, escape)
+    free_play = player.press(escape)
     expect free_play.contains("generation 21   309 alive")
     expect free_play.contains("Still apart: 49 cells differ, in 4 of 16 regions. Flipped at 10.")
   }
 
   // An Alt-q that quit would leave the z unread.
-  screen = screen_after("\x1b" + each("f", "s", "c", "q", "\x7f") + "z")
+  screen = screen_after(alt(each("f", "s", "c", "q", backspace)) + "z")
   expect screen.words().list() == player.press("z").words().list()
 }
 
 test "with Alt held too, Ctrl-C and Ctrl-Z only close the list of keys" {
   run_as_written()
   Env.arguments = ["--seed", "3"]
-  screen = screen_after(each("", "?") + each("\x1b\x03", "\x1b\x1a") + ">")
-  expect screen.contains("generation 10 ") and Stdout.out.utf8_lossy().count("\x1b[?1049l") == 1
+  screen = screen_after(each("", "?") + alt(ctrl(each('c', 'z'))) + ">")
+  expect screen.contains("generation 10 ") and Stdout.out.utf8_lossy().count(leave_screen) == 1
 }
 
 test "a seed that isn't a number is refused" {
@@ -124,7 +128,7 @@ test "without color, a second hint has the same marks as the first" {
 
   var player = Player.new(seed: 40)
   _ = player.press("c")
-  to_top_left = "\x1b[D".repeat(player.app.cursor.x) + "\x1b[A".repeat(player.app.cursor.y)
+  to_top_left = left.repeat(player.app.cursor.x) + up.repeat(player.app.cursor.y)
   screen = screen_after("chh" + to_top_left)
   expect screen.contains("Cursor 0,0:")
 
@@ -140,7 +144,7 @@ test "without color, the map's characters show each cell's kind and whether it's
   Env.vars["NO_COLOR"] = "1"
 
   // This draws two cells side by side, and moves the cursor out of their way.
-  screen = screen_after("wd\x1b[Cd\x1b[1;2Cm")
+  screen = screen_after("wd{right}d{shift_right}m")
   expect screen.contains("Map: 100 generations on") and screen.contains("not worked out       0")
   expect screen.contains(". o + + o . ") and screen.contains(". + .█.█+ . ")
 }

@@ -1,9 +1,8 @@
 // The owner's examples of the map, at 80 by 24 with `--seed 3`.
 import ./grid { Cell }
-import ./player { Player, right }
+import ./keyboard { down, escape, left, right }
+import ./player { Player }
 
-const down = "\x1b[B"
-const left = "\x1b[D"
 const to_generation_100 = ">>>>>>>>>>"
 
 // Reads the legend: heals in one, heals later, still apart, taken over, and not worked out.
@@ -109,5 +108,5 @@ test "a challenge keeps a complete map for afterward" {
     expect screen[..23] == challenge[..23] and screen[23].contains("would spoil")
   }
 
-  expect player.press("\x1b") == before
+  expect player.press(escape) == before
 }

@@ -1,9 +1,8 @@
 // How the map gets along with the other keys.
 import ./grid { Cell }
-import ./player { Player, right }
+import ./keyboard { enter, escape, right, tab }
+import ./player { Player }
 import ./rule { Rule }
-
-const escape = "\x1b"
 
 // Returns a player who has pressed these keys and `m`, and whose map is partly worked out.
 fn part_way(keys: Str) -> Player {
@@ -56,7 +55,7 @@ test "a step that leaves the cells the same keeps the map, and the line counts f
 test "aiming, zooming, resizing, an undo and the keys that change no cells leave the map as it is" {
   var player = part_way(">f>")
   before = player.map()
-  keys = each(right, "z", "u", "+", "\t", "?x", "d", "h", escape)
+  keys = each(right, "z", "u", "+", tab, "?x", "d", "h", escape)
   _ = player.press(keys)
   player.session.resize((100, 30))
   _ = player.press("")
@@ -68,7 +67,7 @@ test "a change of generation, cells or rule keeps the map open, with no outcome 
   (setup, keys) = if each(false, true) {
     (">f>", each(".", ",", ">", "<", "g"))
   } else {
-    ("", each("s", "[", "]", "w", "d", "p", "6", "\t2"))
+    ("", each("s", "[", "]", "w", "d", "p", "6", "{tab}2"))
   }
 
   var player = part_way(setup)
@@ -129,7 +128,7 @@ test "a smaller grid gets a map of its own size" {
 }
 
 test "Space, r, f, Enter and v close the map, and then do what they do without it" {
-  keys = each(" ", "r", "f", "\r", "v")
+  keys = each(" ", "r", "f", enter, "v")
   var player = part_way(">f>"), without = Player.new(seed: 3)
   expect player.press(keys) == without.press(">f>" + keys)
   expect player.wait(300ms) == without.wait(300ms)
@@ -155,7 +154,7 @@ test "a challenge has no map, and gives free play's back as it was" {
 }
 
 test "if no challenge is found, the map stays open" {
-  var player = part_way("3\t23")
+  var player = part_way("3{tab}23")
   before = player.map()
   expect player.press("c").contains("No challenge was found") and player.map() == before
 }

@@ -5,13 +5,10 @@ import ./app { App }
 import ./challenge { Challenge, Level }
 import ./flip_map { FlipMap }
 import ./grid { Cell, Grid }
+import ./keyboard { right, up }
 import ./pictures { grid_of }
 import ./rule { Part, Rule, life }
 import ./view { options, room_in, show }
-
-pub const up = "\x1b[A"
-pub const right = "\x1b[C"
-pub const shift_left = "\x1b[1;2D"
 
 pub data Player { app: App, session: ui.Session }
 

@@ -5,6 +5,7 @@ import ./board { Kind, Look }
 import ./challenge { Puzzle }
 import ./chart
 import ./grid { Cell, Grid }
+import ./keyboard { down, right, shift_left, shift_up }
 import ./model { Model }
 import ./player { Player, characters }
 import ./preset { Preset }
@@ -20,8 +21,8 @@ table Move    | keys: Str {
   go_back     | "g"
   flip        | "f"
   undo_flip   | "u"
-  nudge       | "\x1b[C\x1b[B\x1b[B"
-  stride      | "\x1b[1;2D\x1b[1;2A"
+  nudge       | "{right}{down}{down}"
+  stride      | "{shift_left}{shift_up}"
   change_lens | "v"
   zoom        | "z"
 }
@@ -408,7 +409,7 @@ test "a challenge is called solved at its deadline, for just those flips that so
     outcomes.add(has_patch_as_asked(model, puzzle))
 
     // Aiming again goes back to the start, where the marks are.
-    screen = player.press("\x1b[C")
+    screen = player.press(right)
     expect screen.contains("generation 0 ") and screen.contains("where to look")
     model.travel(-model.generation)
     model.aim(1, 0)

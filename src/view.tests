@@ -1,7 +1,11 @@
 import ./board { Look }
 import ./challenge { Puzzle }
 import ./grid { Cell }
-import ./player { Player, right, shift_left, up }
+import ./keyboard {
+  alt, application_up, backspace, delete, delete_held_with, down, escape, held_with, home, left,
+  right, shift_left, shift_right, tab, up,
+}
+import ./player { Player }
 import ./preset { Preset }
 import ./rule { Neighbors, Rule, life }
 
@@ -123,7 +127,7 @@ test "digits change the rule, and the same start runs again" {
   screen = player.press(">f>6")
   expect screen.contains("Rule: HighLife") and screen.contains("> birth    ···3··6··")
   expect screen.contains("generation 0 ") and player.app.experiment().change is none
-  expect player.press("\t2089").contains("> survival 0··3····8")
+  expect player.press("{tab}2089").contains("> survival 0··3····8")
   expect player.press(">").contains("Rule: your own")
   expect player.grid() == start.after(Rule.of([3, 6], [0, 3, 8]), 10)
 }
@@ -240,7 +244,7 @@ fn square(x: Int, y: Int, side: Size) -> Set<Cell> {
 }
 
 // The cursor starts on the patch, where it could cover a mark.
-const out_of_the_way = "\x1b[1;2C\x1b[1;2C"
+const out_of_the_way = shift_right + shift_right
 
 test "a hint marks its whole square on a crowded board, across the edge" {
   var player = Player.new(seed: 20)
@@ -342,7 +346,7 @@ test "a second hint drops a missed flip, and stays until the next challenge" {
   // The cursor covers its mark.
   expect player.marked() == square(4, 12, 3).difference(Set.of([player.app.cursor]))
   expect player.try_flip(Cell { x: 4, y: 12 }).contains("Missed")
-  _ = player.press("u\x1b[D")
+  _ = player.press("u{left}")
   expect player.marked() == square(4, 12, 3)
 
   expect player.try_flip(Cell { x: 6, y: 13 }).contains("Solved")
@@ -434,8 +438,8 @@ table Aiming | keys: Str {
   flip       | "f.g"
   undo_flip  | "u"
   look_ahead | ".,"
-  nudge      | "\x1b[D\x1b[A"
-  stride     | "\x1b[1;2C"
+  nudge      | "{left}{up}"
+  stride     | shift_right
 }
 
 test "the board tells apart the square, live cells and the patch, in any challenge" (
@@ -467,7 +471,7 @@ test "a challenge can't be edited, and leaves free play as it was" {
   _ = player.press(">f>")
   before = player.app.sandbox
   expect player.press("cf>sdw6p").contains("cells and rule are fixed")
-  expect player.press("\x1b").contains("generation 20 ") and player.app.sandbox == before
+  expect player.press(escape).contains("generation 20 ") and player.app.sandbox == before
 }
 
 test "Esc brings back free play's speed and choice of history, after one challenge or several" {
@@ -476,19 +480,19 @@ test "Esc brings back free play's speed and choice of history, after one challen
   expect before.contains("Showing the old history") and before.contains("20 a second")
   expect player.press("c").contains("10 a second")
   expect player.press(each("--", "--vvc", "-fc-h")).contains(" 2 a second")
-  expect player.press("\x1b") == before
+  expect player.press(escape) == before
 }
 
 test "z in a challenge doesn't zoom free play out of sight" {
   var player = Player.new()
   before = player.press(each("", "z"))
   expect player.press("cz").contains("always shown close up")
-  expect player.press("\x1b") == before
+  expect player.press(escape) == before
 }
 
 test "a challenge shows all of a long rule" {
   var player = Player.new(seed: 3)
-  expect player.press("1245678\t014567c").contains("B12345678/S01234567")
+  expect player.press("1245678{tab}014567c").contains("B12345678/S01234567")
 }
 
 test "a thousand tries show whole, and push no other line off the panel" {
@@ -513,7 +517,7 @@ test "no words are cut off in a window of 80 by 24, however long the rule is" {
   size = each(1..=17)
   chosen = Rule.of(counts.first_items(size.ceil_div(2)), counts.first_items(size / 2))
   var player = Player.drawing(Player.new().grid(), chosen)
-  for keys in ["", ">f>", "v", "d", "m", "z", "c", "\x7f", "z", "s", "h", ">", "f>", "a>", "?"] {
+  for keys in ["", ">f>", "v", "d", "m", "z", "c", backspace, "z", "s", "h", ">", "f>", "a>", "?"] {
     expect not player.press(keys).contains("…")
   }
 
@@ -522,7 +526,7 @@ test "no words are cut off in a window of 80 by 24, however long the rule is" {
 
 test "it says so if a rule has no challenge" {
   var player = Player.new()
-  expect player.press("3\t23c").contains("No challenge was found") and player.app.round is none
+  expect player.press("3{tab}23c").contains("No challenge was found") and player.app.round is none
 }
 
 test "? lists the keys, and the key that closes the list does nothing else" {
@@ -548,9 +552,8 @@ test "Shift and an arrow close the list of keys" {
 }
 
 test "a key closes the list of keys whatever is held down with it, and does nothing else" {
-  // A terminal numbers the ways of holding Shift, Alt, Ctrl and Super from 1 to 16.
-  held = each(1..=16)
-  key = each("\x1b[1;{held}A", "\x1b[1;{held}H", "\x1b[3;{held}~")
+  modifiers = each(1..=16)
+  key = each(held_with(modifiers, up), held_with(modifiers, home), delete_held_with(modifiers))
   var player = Player.new()
   before = player.press("")
   expect player.press("?" + key) == before
@@ -559,14 +562,15 @@ test "a key closes the list of keys whatever is held down with it, and does noth
 // Returns what terminals send for keys that are held with Alt. Alt-Esc is left out, since its bytes
 // are those of Esc pressed twice.
 fn alt_keys() -> List<Text> {
-  var keys: List<Text> = ["\x1bé", "\x1b\x1b[C", "\x1b\x1bOA", "\x1b\x1b[H", "\x1b\x1b[3~"]
+  var keys: List<Text> = ["é", right, application_up, home, delete].map(alt)
   for code in 0..128 {
-    if code != 0x1b { keys.push("\x1b{Char(u8(code))}") }
+    key = "{Char(u8(code))}"
+    if key != escape { keys.push(alt(key)) }
   }
 
   // These numbers are Alt alone, and with Shift, Ctrl or both.
-  for held in [3, 4, 7, 8] {
-    for key in "ABCDH".chars { keys.push("\x1b[1;{held}{key}") }
+  for modifiers in [3, 4, 7, 8] {
+    for key in [up, down, right, left, home] { keys.push(held_with(modifiers, key)) }
   }
 
   keys
@@ -618,10 +622,10 @@ test "a new grid fills the board exactly" {
 
 test "Tab goes from birth to survival and back" {
   var player = Player.new()
-  expect player.press("\t\t1").contains("> birth    ·1·3·····")
+  expect player.press("{tab}{tab}1").contains("> birth    ·1·3·····")
 }
 
-const all_keys = " r.,><g-+fuvzmlbnts[]wdp\t0238cha?\x1b\x7f"
+const all_keys = " r.,><g-+fuvzmlbnts[]wdp{tab}0238cha?{escape}{backspace}"
 
 test "no keys leave the cursor off the grid, as time passes and the window changes" (
   choices: [u8; 24],

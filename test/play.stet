@@ -4,6 +4,11 @@ import net
 import tasks
 import extra/tui
 
+// A script can't import src/keyboard.tests.
+const escape = "\x1b"
+const backspace = "\x7f"
+const right = "\x1b[C"
+
 // Each step is some keys to type, and the text that the screen should then come to show.
 const steps: List<(Text, Text)> = [
   (">".repeat(100), "generation 1000 "),
@@ -11,12 +16,12 @@ const steps: List<(Text, Text)> = [
   ("f.g", "Still apart: 1 cell differs"),
   (">".repeat(20), "generation 1189 "),
   ("s".repeat(20), "generation 0 "),
-  ("\x7f".repeat(20), "generation 1189 "),
+  (backspace.repeat(20), "generation 1189 "),
   ("ml", "Map: 400 generations on"),
   ("", " at generation "),
   ("c", "Challenge 1"),
   ("hv", "Showing the old history"),
-  ("\x1bf\x1bqv", "Showing the new history"),  // The Alt keys do nothing.
+  ("{escape}f{escape}qv", "Showing the new history"),  // The Alt keys do nothing.
   ("h", "Marks of where to look"),
   ("a", "Answer: the patch is"),
 ]
@@ -81,7 +86,7 @@ fn time_keys_while_mapping(terminal: net.Conn, edit screen: tui.Pane) {
   var total = 0s
   for count in 1..=20 {
     _ = tasks.sleep(30ms)
-    total += answer_time(terminal, edit screen, "\x1b[C", "Cursor {87 + count},52")
+    total += answer_time(terminal, edit screen, right, "Cursor {87 + count},52")
   }
 
   if total / 20 > 250ms { panic("a key took {total / 20} on average") }
