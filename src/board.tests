@@ -2,7 +2,8 @@
 import colors
 import extra/tui
 import ./challenge
-import ./player { Player, characters }
+import ./player { Player }
+import ./reading { sidebar_of, tile_of, tiles_on }
 
 // A color in Oklab, where equal distances look about equally different. Black to white is 1.
 data Shade { lightness: F64, a: F64, b: F64 }
@@ -55,11 +56,8 @@ fn body(glyph: Str, style: Style) -> List<Shade> {
 // Returns the style of each kind of tile on a challenge's board.
 fn Player.styles(edit self) -> Map<Text, Style> {
   var styles = Map<Text, Style>()
-  for row in characters(@frame())[1..challenge.height + 1] {
-    for pair in row[..2 * challenge.width].chunks(2) {
-      style = pair[0].1
-      expect styles.get_or_insert("{pair[0].0}{pair[1].0}", style) == style
-    }
+  for _, tile in tiles_on(@frame()) {
+    expect styles.get_or_insert(tile.glyph, tile.style) == tile.style
   }
 
   styles
@@ -172,13 +170,14 @@ test "the legend's samples look like the cells that they explain" {
   _ = player.press("ch")
   on_board = player.styles()
   var samples = List<Text>()
-  for row in characters(player.frame()) {
+  for row in sidebar_of(player.frame()) {
     // A sample has a background, and no other text in the legend does.
-    for pair in row[56..].filter(((_, style)) => style.background is not :usual).chunks(2) {
-      if pair.size == 2 and on_board.get("{pair[0].0}{pair[1].0}") is some(style) {
-        expect pair[0].1 == style
-        samples.push("{pair[0].0}{pair[1].0}")
-      }
+    for pair in row.filter(((_, style)) => style.background is not :usual).chunks(2) {
+      if pair.size < 2 { continue }
+      sample = tile_of(pair)
+      style = on_board.get(sample.glyph) else continue
+      expect sample.style == style
+      samples.push(sample.glyph)
     }
   }
 

@@ -4,11 +4,7 @@ import ./experiment { Experiment }
 import ./grid { Cell }
 import ./keyboard { backspace, down, escape, left, right, shift_left, shift_right, tab }
 import ./player { Player }
-
-// Reads the title's count of live cells.
-fn alive(screen: Str) -> Int {
-  screen.split_text("   ")[2].trim_suffix(" alive").to_int() else panic("no count")
-}
+import ./reading { above_footer, alive, footer_line, map_counts }
 
 test "a drawing that was scattered over comes back, and pressing on comes round to it again" {
   var player = Player.new(seed: 3)
@@ -49,17 +45,16 @@ test "an open map stays open, and is about the game that came back" {
   expect player.press(">>f.>mp").contains("Rule: HighLife")
   screen = player.press(backspace)
   expect screen.contains("Rule: Life") and screen.contains("generation 31 ")
-  legend = player.finish_map().lines()[9..13].map(line => line.words().last() else "").join(" ")
-  expect legend == "640 74 125 889"
+  expect map_counts(player.finish_map()) == "640 74 125 889 0"
 }
 
 test "with nothing kept, or in a challenge, Backspace only gives a notice" {
   (keys, notice) = each(("", "No game"), ("{tab}.d", "No game"), ("9 ", "No game"), ("scf", "Esc"))
   var player = Player.new(seed: 3)
-  before = player.press(keys).lines()
-  screen = player.press(backspace).lines()
-  expect screen[..23] == before[..23] and screen[23] == player.app.notice
-  expect screen[23].contains(notice)
+  before = player.press(keys)
+  screen = player.press(backspace)
+  expect above_footer(screen) == above_footer(before) and footer_line(screen) == player.app.notice
+  expect footer_line(screen).contains(notice)
 }
 
 test "the last 20 games are kept, even through a challenge" {

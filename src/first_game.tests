@@ -1,5 +1,6 @@
 // The example in README.md.
 import ./player { Player }
+import ./reading { status_line }
 
 test "the first game ends on the line that README.md shows, however long each step is left to run" {
   time = each(0s, 1s, 3s)
@@ -10,6 +11,6 @@ test "the first game ends on the line that README.md shows, however long each st
   expect player.wait(time + 1s).contains("generation 0   496 alive   paused")
   _ = player.press("f")
   _ = player.wait(time)
-  expect player.press("g>").lines()[18]
+  expect status_line(player.press("g>"))
     == "Still apart: 75 cells differ, in 4 of 16 regions. Flipped at 0."
 }

@@ -3,8 +3,10 @@ import sockets { FakeSignals }
 import system { FakeEnv, FakeLog, FakeStdin, FakeStdout }
 import unix { FakeTerminal }
 import extra/tui
+import ./grid { Cell }
 import ./keyboard { alt, backspace, ctrl, escape, left, right, shift_right, up }
 import ./player { Player }
+import ./reading { close_up, tiles_on }
 
 // The program sends this as it puts the terminal back.
 const leave_screen = "\x1b[?1049l"
@@ -44,7 +46,7 @@ test "it says so if there's no terminal" {
 }
 
 // Runs the game with these keys, and returns the last screen that it drew.
-fn screen_after(keys: Str) -> Text {
+fn frame_after(keys: Str) -> tui.Frame {
   Stdin.after(1s, keys)
   Stdin.after(2s, "q")
   expect main() == 0
@@ -53,8 +55,10 @@ fn screen_after(keys: Str) -> Text {
   (drawn, some(_)) = Stdout.out.cut_bytes(leave_screen) else panic("it wasn't put back")
   var screen = tui.Pane.new(80, 24, 0)
   _ = screen.push(drawn)
-  screen.frame(0).text()
+  screen.frame(0)
 }
+
+fn screen_after(keys: Str) -> Text { frame_after(keys).text() }
 
 test "it opens on the seed's cells, zoomed in only if there's no color" {
   run_as_written()
@@ -115,9 +119,9 @@ test "marked and unmarked cells of each kind have their own characters, with col
   Env.arguments = ["--seed", "24"]
   Env.vars["TERM"] = "xterm-256color"
   if each(false, true) { Env.vars["NO_COLOR"] = "1" }
-  rows = screen_after("ch").lines()[1..].map(line => line.pad_end(80).char_list())
+  tiles = tiles_on(frame_after("ch"))
   cells = [(5, 11), (5, 10), (6, 11), (6, 10), (7, 12), (8, 12), (7, 11), (8, 11)]
-  expect cells.map(((x, y)) => "{rows[y][2 * x]}{rows[y][2 * x + 1]}")
+  expect cells.map(((x, y)) => tiles[Cell { x, y }].glyph)
     == ["▒▒", "██", ". ", "  ", "@@", "##", "::", "··"]
 }
 
@@ -131,11 +135,8 @@ test "without color, a second hint has the same marks as the first" {
   to_top_left = left.repeat(player.app.cursor.x) + up.repeat(player.app.cursor.y)
   screen = screen_after("chh" + to_top_left)
   expect screen.contains("Cursor 0,0:")
-
-  // These are columns 12 to 15 of rows 0 to 3.
-  rows =
-    screen.lines()[1..5].map(line => line.pad_end(80).char_list()[24..32].map(c => "{c}").join(""))
-  expect rows == ["▒▒▒▒▒▒  ", "▒▒▒▒@@··", ". . ::··", "    ····"]
+  expect close_up(screen, Cell { x: 12, y: 0 }, 4, 4)
+    == ["▒▒▒▒▒▒  ", "▒▒▒▒@@··", ". . ::··", "    ····"]
 }
 
 test "without color, the map's characters show each cell's kind and whether it's alive" {

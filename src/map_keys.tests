@@ -2,6 +2,7 @@
 import ./grid { Cell }
 import ./keyboard { enter, escape, right, tab }
 import ./player { Player }
+import ./reading { above_footer, footer_line }
 import ./rule { Rule }
 
 // Returns a player who has pressed these keys and `m`, and whose map is partly worked out.
@@ -98,8 +99,8 @@ test "with the map closed or in a challenge, its keys give a notice and change n
   }
 
   var player = part_way(">"), without = part_way(">")
-  (screen, wanted) = (player.press(setup + key).lines(), without.press(setup).lines())
-  expect screen[23].contains(notice) and screen[..23] == wanted[..23]
+  (screen, wanted) = (player.press(setup + key), without.press(setup))
+  expect footer_line(screen).contains(notice) and above_footer(screen) == above_footer(wanted)
   for keys in [escape, "m"] { expect player.press(keys) == without.press(keys) }
   expect player.app.sandbox == without.app.sandbox and player.app.map() == without.app.map()
 }

@@ -1,12 +1,13 @@
 // Plays the game by its keys. A Session runs the view with no terminal.
 import extra/term_ui as ui
-import extra/tui { Frame, Style }
+import extra/tui { Frame }
 import ./app { App }
 import ./challenge { Challenge, Level }
 import ./flip_map { FlipMap }
 import ./grid { Cell, Grid }
 import ./keyboard { right, up }
 import ./pictures { grid_of }
+import ./reading { tiles_on }
 import ./rule { Part, Rule, life }
 import ./view { options, room_in, show }
 
@@ -55,21 +56,18 @@ pub fn Player.frame(edit self) -> Frame {
   @session.render((edit provider) => with ui.View = edit provider { show(edit @app) })
 }
 
-// Returns each character of a frame and its style, by row and then by column.
-pub fn characters(frame: Frame) -> List<List<(Char, Style)>> {
-  frame.runs().map(runs => {
-    var row = runs.flat_map(run => run.text.char_list().map(character => (character, run.style)))
-    row.grow_to(frame.columns, (' ', Style {}))
-    row
-  })
-}
-
 pub fn Player.grid(self) -> Grid { @app.experiment().old_grid() }
 
 // Returns the text on the screen after these keys.
 pub fn Player.press(edit self, keys: Str) -> Text {
   @session.send_keys(keys, uses_alt: options.uses_alt)
   @frame().text()
+}
+
+// Returns the characters that show each cell of a challenge after these keys.
+pub fn Player.glyphs_after(edit self, keys: Str) -> Map<Cell, Text> {
+  _ = @press(keys)
+  Map.of_pairs(tiles_on(@frame()).map((cell, tile) => (cell, tile.glyph)))
 }
 
 // Lets the time pass in small steps, as the event loop would.

@@ -1,14 +1,19 @@
 // Plays the game by its keys, and compares what's on the screen with the plain model.
 import random
-import extra/tui { Color, Frame, Style }
+import extra/tui { Color, Frame }
 import ./board { Kind, Look }
 import ./challenge { Puzzle }
 import ./chart
 import ./grid { Cell, Grid }
 import ./keyboard { down, right, shift_left, shift_up }
 import ./model { Model }
-import ./player { Player, characters }
+import ./player { Player }
 import ./preset { Preset }
+import ./reading {
+  alive, board_and_sidebar, board_of, board_size, briefing_lines, chart_of, chart_rows, close_up,
+  legend_color, legend_line, map_heading, overview_color_at, status_color, status_line, tiles_on,
+  timeline_line, title_line,
+}
 import ./rule { Rule }
 import ./trial { Outcome }
 
@@ -89,13 +94,11 @@ fn in_close_up(model: Model, size: (Int, Int), column: Int, row: Int) -> (Char, 
   (look.glyph.char_list()[column % 2], look.style().color, look.color)
 }
 
-// The sidebar and the gap take 26 columns. The title is above the board, and 7 rows are below it.
 fn expect_board(frame: Frame, model: Model) {
-  size = (frame.columns - 26, frame.rows - 8)
-  screen = characters(frame)
+  (size, drawn) = (board_size(frame), board_of(frame))
   for row in 0..size.1 {
     for column in 0..size.0 {
-      (character, style) = screen[1 + row][column]
+      (character, style) = drawn[row][column]
       wanted = if model.is_close_up {
         in_close_up(model, size, column, row)
       } else {
@@ -111,9 +114,9 @@ fn expect_board(frame: Frame, model: Model) {
 // chart.tests checks how counts are drawn, and this checks that the right ones are.
 fn expect_chart(frame: Frame, model: Model) {
   color = if model.status().starts_with("Taken over") { Color.red } else { Look.only_new.color }
-  var wanted = Frame.new((frame.columns, 4))
+  var wanted = Frame.new((frame.columns, chart_rows))
   chart.draw_differences(edit wanted, model.counts(), color)
-  expect frame.runs()[frame.rows - 5..frame.rows - 1] == wanted.runs()
+  expect chart_of(frame) == wanted.runs()
 }
 
 fn color_of_verdict(status: Str) -> Color {
@@ -127,17 +130,16 @@ fn color_of_verdict(status: Str) -> Color {
 }
 
 fn expect_words(frame: Frame, model: Model) {
-  lines = frame.text().lines().map(line => line.trim_end())
-  alive = model.population()
+  (screen, count) = (frame.text(), model.population())
   motion = if model.is_paused { "paused" } else { "running" }
-  expect lines[0]
-    == "One Cell Changed   generation {model.generation}   {alive} alive   {motion}, 10 a second"
-  expect lines[frame.rows - 6] == model.status()
-  expect characters(frame)[frame.rows - 6][0].1.color == color_of_verdict(model.status())
+  expect title_line(screen)
+    == "One Cell Changed   generation {model.generation}   {count} alive   {motion}, 10 a second"
+  expect status_line(screen) == model.status()
+  expect status_color(frame) == color_of_verdict(model.status())
 
   // A short window cuts off the sidebar's last line.
   state = if model.is_cursor_on_life() { "alive" } else { "empty" }
-  expect frame.rows < 24 or lines.any(line => line.ends_with("Cursor {model.x},{model.y}: {state}"))
+  expect frame.rows < 24 or screen.contains("Cursor {model.x},{model.y}: {state}\n")
 }
 
 // Makes the moves in both, and returns the statuses that were seen. A narrow window cuts words off.
@@ -238,37 +240,35 @@ fn forecast(model: Model, outcome: Outcome, look_ahead: Int) -> (Kind, Text) {
 
 // Compares a complete map with the model, on a grid that fits the board without being magnified.
 fn expect_map(frame: Frame, model: Model, look_ahead: Int) {
-  (screen, lines) = (characters(frame), frame.text().lines().map(line => line.trim_end()))
+  (screen, drawn, tiles) = (frame.text(), board_of(frame), tiles_on(frame))
   var kinds = List<Kind>()
   for y, row in model.old_cells() {
     for x, is_alive in row {
       (kind, line) = forecast(model, model.outcome(x, y, look_ahead), look_ahead)
       kinds.push(kind)
       is_cursor = (x, y) == (model.x, model.y)
-      if is_cursor { expect lines[frame.rows - 6] == "Flip here: {line}." }
+      if is_cursor { expect status_line(screen) == "Flip here: {line}." }
       if model.is_close_up {
-        (first, second) = (screen[1 + y][2 * x], screen[1 + y][2 * x + 1])
+        tile = tiles[Cell { x, y }]
         glyphs = if is_cursor { "[]" } else { "{kind.glyph}{if is_alive { "█" } else { " " }}" }
-        expect "{first.0}{second.0}" == glyphs and (is_cursor or first.1.background == kind.color)
+        expect tile.glyph == glyphs and (is_cursor or tile.style.background == kind.color)
       } else {
-        style = screen[1 + y / 2][x].1
         cursor_color: Color = if is_alive { :numbered(46) } else { :numbered(213) }
-        expect (if y % 2 == 0 { style.color } else { style.background })
+        expect overview_color_at(drawn, Cell { x, y })
           == if is_cursor { cursor_color } else { kind.color }
       }
     }
   }
 
-  expect lines[8].ends_with("Map: {look_ahead} generations on")
+  expect map_heading(screen) == "Map: {look_ahead} generations on"
   for kind in Kind.all {
-    count = kinds.count(other => other == kind)
-    expect lines[9 + Int(kind)].contains("{kind.glyph} {kind.meaning} ")
-    expect lines[9 + Int(kind)].ends_with(" {count}")
-    expect screen[9 + Int(kind)][frame.columns - 24].1.background == kind.color
+    (line, count) = (legend_line(screen, kind), kinds.count(other => other == kind))
+    expect line.starts_with("{kind.glyph} {kind.meaning} ") and line.ends_with(" {count}")
+    expect legend_color(frame, kind) == kind.color
   }
 
-  alive = model.old_cells().sum(row => row.count(is_alive => is_alive))
-  expect lines[0].contains("generation {model.generation}   {alive} alive   paused")
+  count = model.old_cells().sum(row => row.count(is_alive => is_alive))
+  expect title_line(screen).contains("generation {model.generation}   {count} alive   paused")
 }
 
 // Nine rows are too many to be magnified.
@@ -301,15 +301,15 @@ test "the map agrees with the model, whatever was done before it was opened" (
 test "a cell that isn't worked out yet is drawn and counted as that, and shows if it's alive" {
   var player = Player.on(["....", ".#..", "....", "....", "....", "....", "....", "....", "...."])
   expect player.press("m").contains("? not worked out      36")
-  expect characters(player.frame())[1][1].1.color == Kind.unknown.color
+  expect overview_color_at(board_of(player.frame()), Cell { x: 1, y: 0 }) == Kind.unknown.color
   screen = player.press("z")
-  expect screen.lines()[2].starts_with("? ?█? ? ") and screen.contains("█ alive")
+  expect close_up(screen, Cell { x: 0, y: 1 }, 4, 1) == ["? ?█? ? "] and screen.contains("█ alive")
   expect screen.contains("Cursor 0,0: empty")
 }
 
 // Returns the title's count of live cells, and the rows of the board and the sidebar.
-fn portrait(frame: Frame) -> (Text, List<List<(Char, Style)>>) {
-  (copy frame.text().split_text("   ")[2], copy characters(frame)[1..17])
+fn portrait(frame: Frame) -> (Int, reading.Characters) {
+  (alive(frame.text()), board_and_sidebar(frame))
 }
 
 // This doesn't use the model, which could share a wrong choice of history with the game.
@@ -337,33 +337,31 @@ fn is_in_patch(puzzle: Puzzle, x: Int, y: Int) -> Bool {
 
 // Checks a challenge's board once it has left generation 0, where there's no mark and no cursor.
 fn expect_challenge_board(frame: Frame, model: Model, puzzle: Puzzle) {
-  for y, row in characters(frame)[1..17] {
-    for x, pair in row[..54].chunks(2) {
-      look = model.look(x, y)
-      wanted = match look {
-        :alive if is_in_patch(puzzle, x, y) => "##"
-        :only_new if is_in_patch(puzzle, x, y) => "#+"
-        :only_old if is_in_patch(puzzle, x, y) => "·-"
-        :in_reach | :dead if is_in_patch(puzzle, x, y) => "··"
-        else => look.glyph
-      }
-
-      expect (x, y, "{pair[0].0}{pair[1].0}") == (x, y, wanted)
-
-      // The patch keeps its own colors, but a disagreement shows everywhere.
-      is_colored = [pair[0].1.color, pair[0].1.background].has(look.color)
-      expect is_colored == (look is :only_new | :only_old or not is_in_patch(puzzle, x, y))
+  for cell, tile in tiles_on(frame) {
+    (look, is_patch) = (model.look(cell.x, cell.y), is_in_patch(puzzle, cell.x, cell.y))
+    wanted = match look {
+      :alive if is_patch => "##"
+      :only_new if is_patch => "#+"
+      :only_old if is_patch => "·-"
+      :in_reach | :dead if is_patch => "··"
+      else => look.glyph
     }
+
+    expect (cell, tile.glyph) == (cell, wanted)
+
+    // The patch keeps its own colors, but a disagreement shows everywhere.
+    is_colored = [tile.style.color, tile.style.background].has(look.color)
+    expect is_colored == (look is :only_new | :only_old or not is_patch)
   }
 }
 
 fn has_patch_as_asked(model: Model, puzzle: Puzzle) -> Bool {
-  var alive = 0
+  var count = 0
   for y, row in model.new_cells() {
-    for x, is_alive in row { alive += Int(is_alive and is_in_patch(puzzle, x, y)) }
+    for x, is_alive in row { count += Int(is_alive and is_in_patch(puzzle, x, y)) }
   }
 
-  (alive > 0) == (puzzle.goal is :alive)
+  (count > 0) == (puzzle.goal is :alive)
 }
 
 test "a challenge is called solved at its deadline, for just those flips that solve it in the model" {
@@ -388,14 +386,14 @@ test "a challenge is called solved at its deadline, for just those flips that so
     _ = player.press("f")
     model.flip_cell()
     for generation in 1..=level + 1 {
-      lines = player.press(".").lines()
-      (frame, status) = (player.frame(), lines[18].trim_end())
+      shown = player.press(".")
+      (frame, status) = (player.frame(), status_line(shown))
       model.travel(1)
       expect_challenge_board(frame, model, puzzle)
       expect_chart(frame, model)
-      expect lines[0].contains("generation {generation}   {model.population()} alive")
-      expect lines[17].trim_end().ends_with(" {model.olds.size - 1}")
-      expect characters(frame)[18][0].1.color == color_of_verdict(status)
+      expect title_line(shown).contains("generation {generation}   {model.population()} alive")
+      expect timeline_line(shown).ends_with(" {model.olds.size - 1}")
+      expect status_color(frame) == color_of_verdict(status)
       expect status
         == if generation <= level {
           "Aim with the arrows and flip with f, to leave the patch {asked}."
@@ -420,10 +418,7 @@ test "a challenge is called solved at its deadline, for just those flips that so
 
 test "the briefing says what the challenge asks" {
   var player = Player.new(level: 2)
-  screen = player.press("pc")
-  sidebar =
-    screen.lines()[1..8].map(line => line.trim_end().char_list()[56..].map(c => "{c}").join(""))
-  expect sidebar == [
+  expect briefing_lines(player.press("pc")) == [
     "Challenge 2",
     "Rule: B36/S23",
     "Flip one cell so that",

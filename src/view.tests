@@ -7,6 +7,7 @@ import ./keyboard {
 }
 import ./player { Player }
 import ./preset { Preset }
+import ./reading { board_of, briefing_lines, close_up }
 import ./rule { Neighbors, Rule, life }
 
 test "Space runs and pauses, at the chosen speed" {
@@ -41,10 +42,7 @@ test "steps and jumps move along the timeline" {
 
 const blinker = ["......", "......", ".###..", "......", "......", "......"]
 
-// Returns the part of the screen where a close-up of a 6 by 6 grid is.
-fn close_up(screen: Str) -> List<Text> {
-  screen.lines()[1..7].map(line => line.pad_end(12).char_list()[..12].map(c => "{c}").join(""))
-}
+fn blinker_part(screen: Str) -> List<Text> { close_up(screen, Cell { x: 0, y: 0 }, 6, 6) }
 
 test "the cursor wraps, and Shift moves it further" {
   var player = Player.on(blinker)
@@ -56,7 +54,7 @@ test "after a flip both histories run, and their disagreements are marked" {
   var player = Player.on(blinker)
   player.session.resize((80, 14))  // A taller board would magnify the grid.
   _ = player.press("z" + up.repeat(5) + right + "f")
-  expect close_up(player.wait(100ms)) == [
+  expect blinker_part(player.wait(100ms)) == [
     ". . .       ",
     ". ++--      ",
     ". ++██      ",
@@ -64,9 +62,9 @@ test "after a flip both histories run, and their disagreements are marked" {
     "            ",
     "            ",
   ]
-  expect close_up(player.press("v"))[1] == "    ██      "
-  expect close_up(player.press("v"))[1] == "  ██        "
-  expect close_up(player.press("vu"))[1] == "    ██      "
+  expect blinker_part(player.press("v"))[1] == "    ██      "
+  expect blinker_part(player.press("v"))[1] == "  ██        "
+  expect blinker_part(player.press("vu"))[1] == "    ██      "
 }
 
 test "the title counts the live cells of the history that's showing alone" {
@@ -85,14 +83,14 @@ test "the cursor's line is about the history that's showing alone" {
 
 test "a close-up is magnified if there's room" {
   var player = Player.on(blinker)
-  expect close_up(player.press("z"))[4..] == ["    ████████", "    ████████"]
+  expect blinker_part(player.press("z"))[4..] == ["    ████████", "    ████████"]
 }
 
 test "the overview colors two cells in each character" {
   var player = Player.on(blinker)
   _ = player.press(up.repeat(5) + right + "f")
   _ = player.wait(100ms)
-  top_row = player.frame().runs()[1].flat_map(run => run.text.char_list().map(_ => run.style))
+  top_row = board_of(player.frame())[0].map(((_, style)) => style)
   expect top_row[..4].map(style => style.background)
     == [Look.in_reach, :only_new, :only_old, :dead].map(look => look.color)
   expect top_row[1].color == Look.in_reach.color
@@ -164,7 +162,7 @@ test "a challenge is missed, solved, and followed by a harder one" {
   expect player.try_flip(far_away).contains("Missed")
   screen = player.try_flip(player.challenge().solution)
   expect screen.contains("Solved") and screen.contains("Tries: 2") and screen.contains("paused")
-  expect tiles_on(screen).all((_, tile) => not tile.contains("#"))
+  expect player.glyphs_after("").all((_, tile) => not tile.contains("#"))
   expect player.press("c").contains("Challenge 2")
 }
 
@@ -216,22 +214,9 @@ test "the shade always covers a solution, and a hint narrows it" {
   }
 }
 
-// Returns the two characters that show each cell of a challenge, in a window of 80 by 24.
-fn tiles_on(screen: Str) -> Map<Cell, Text> {
-  var tiles = Map<Cell, Text>()
-  for y, line in screen.lines()[1..challenge.height + 1] {
-    characters = line.pad_end(2 * challenge.width).char_list()
-    for x in 0..challenge.width {
-      tiles[Cell { x, y }] = "{characters[2 * x]}{characters[2 * x + 1]}"
-    }
-  }
-
-  tiles
-}
-
 // Returns the cells that are drawn otherwise than in the old history alone, which has no marks.
 fn Player.marked(edit self) -> Set<Cell> {
-  (plain, shown) = (tiles_on(@press("v")), tiles_on(@press("vv")))
+  (plain, shown) = (@glyphs_after("v"), @glyphs_after("vv"))
   Set.of(shown.filter_map((cell, tile) => if plain.get(cell) != tile { cell } else { none }))
 }
 
@@ -250,7 +235,7 @@ test "a hint marks its whole square on a crowded board, across the edge" {
   var player = Player.new(seed: 20)
   _ = player.press("ppppch" + out_of_the_way)
   expect player.marked() == square(4, 14, 5)
-  tiles = tiles_on(player.press(""))
+  tiles = player.glyphs_after("")
   expect square(4, 14, 5).count(cell => tiles.get(cell) is some("▒▒" | "@@")) == 22
   expect tiles.get(Cell { x: 8, y: 1 }) == "@@" and tiles.get(Cell { x: 8, y: 2 }) == "@@"
   expect player.try_flip(Cell { x: 8, y: 0 }).contains("Solved")
@@ -271,7 +256,7 @@ test "a hint is marked on the patch too" {
   var player = Player.new(seed: 60)
   _ = player.press("ppppch" + out_of_the_way)
   expect player.marked() == square(13, 11, 5)
-  expect tiles_on(player.press("")).get(Cell { x: 13, y: 15 }) == "@@"
+  expect player.glyphs_after("").get(Cell { x: 13, y: 15 }) == "@@"
   expect player.try_flip(Cell { x: 13, y: 15 }).contains("Solved")
 }
 
@@ -280,7 +265,7 @@ test "a cell that's flipped to life in the patch isn't drawn like one that was a
   var player = Player.new(seed: 24)
   _ = player.press("ch")
   _ = player.try_flip(Cell { x: 8, y: 11 })
-  tiles = tiles_on(player.press(out_of_the_way))
+  tiles = player.glyphs_after(out_of_the_way)
   expect tiles.get(Cell { x: 8, y: 11 }) != tiles.get(Cell { x: 8, y: 12 })
 }
 
@@ -290,7 +275,7 @@ test "a cell that's flipped to death in the patch isn't drawn like one outside i
   drawn = [Cell { x: 8, y: 12 }, Cell { x: 5, y: 10 }].map(cell => {
     expect player.press(up).contains("generation 0 ") and player.grid().is_alive(cell)
     _ = player.try_flip(cell)
-    tiles_on(player.press(out_of_the_way)).get(cell) else panic("it isn't on the board")
+    player.glyphs_after(out_of_the_way).get(cell) else panic("it isn't on the board")
   })
 
   expect drawn[0] != drawn[1]
@@ -408,8 +393,8 @@ test "a magnified board is marked in full" {
   player.session.resize((134, 40))
 
   // Row 11 is the top of the hint, and each cell is four characters wide and two high.
-  for line in player.press("ch").lines()[23..25] {
-    expect line.starts_with("        ████. . ▒▒▒▒▒▒▒▒. . ::::········    ████")
+  for line in close_up(player.press("ch"), Cell { x: 0, y: 2 * 11 }, 24, 2) {
+    expect line == "        ████. . ▒▒▒▒▒▒▒▒. . ::::········    ████"
   }
 }
 
@@ -454,7 +439,7 @@ test "the board tells apart the square, live cells and the patch, in any challen
   if player.app.round is none { return }
 
   for step in steps {
-    tiles = tiles_on(player.press(step.keys))
+    tiles = player.glyphs_after(step.keys)
     round = player.app.round else panic("no challenge")
     puzzle = round.attempt.challenge.puzzle
     var meanings = Map<Text, (Bool, Bool, Bool)>()
@@ -498,12 +483,9 @@ test "a challenge shows all of a long rule" {
 test "a thousand tries show whole, and push no other line off the panel" {
   var player = Player.new(seed: 24)
   expect player.press("c").contains("6 flips work. Tries: 0")
-  before = player.press("f".repeat(999)).lines()
-  expect before[7].ends_with("6 flips work. Tries: 999")
-
-  screen = player.press("ff").lines()
-  expect screen[7].ends_with(" 6 work. Tries: 1,001")
-  expect screen[..7] == before[..7] and screen[8..] == before[8..]
+  before = player.press("f".repeat(999))
+  expect briefing_lines(before).last() == "6 flips work. Tries: 999"
+  expect player.press("ff") == before.replace("6 flips work. Tries: 999", "6 work. Tries: 1,001")
 
   solved = player.try_flip(Cell { x: 6, y: 13 })
   expect solved.contains("Tries: 1,002") and solved.contains("Cursor 6,13:")
