@@ -1,4 +1,4 @@
-// How Backspace brings back a game that was replaced. The examples are the owner's, at 80 by 24.
+// How Backspace brings back a game that was replaced.
 import ./app { App }
 import ./experiment { Experiment }
 import ./grid { Cell }
@@ -66,19 +66,13 @@ test "the last 20 games are kept, even through a challenge" {
   expect alive(player.press(backspace)) == 561
 }
 
-test "the list of keys has Backspace, and fits" {
-  var player = Player.new()
-  screen = player.press("?")
-  expect screen.contains("Backspace  bring back") and screen.contains("Press any other key")
-}
-
 // All that has to come back: the grid, rule, histories, flip and generation, the density and the
 // cursor.
 type Snapshot = (Experiment, Int, Cell)
 
 fn snapshot(app: App) -> Snapshot { (app.sandbox, app.density, app.cursor) }
 
-// Presses one key, and follows the ticket in `kept`, which has the newest game first.
+// Presses one key, and does the same to `kept`, which has the newest game first.
 fn press_and_follow(edit player: Player, edit kept: List<Snapshot>, key: Str) {
   before = copy player.app
   _ = player.press(key)

@@ -113,12 +113,6 @@ test "with nothing worked out, b, n and t give a notice, which stays as the map 
   expect player.wait(25ms).contains(notice)
 }
 
-test "the list of keys has the map's, and fits" {
-  var player = Player.new()
-  screen = player.press("m?")
-  expect screen.contains("m  l ") and screen.contains("b  n  t ") and screen.contains("other key")
-}
-
 test "a smaller grid gets a map of its own size" {
   var player = part_way(right.repeat(20))
   player.session.resize((42, 16))

@@ -1,4 +1,4 @@
-// The owner's examples of the map, at 80 by 24 with `--seed 3`.
+// Whole maps whose outcomes and rankings are known, at 80 by 24 with `--seed 3`.
 import ./grid { Cell }
 import ./keyboard { down, escape, left, right }
 import ./player { Player }
