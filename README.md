@@ -93,7 +93,7 @@ The compiler proves these for every grid, rule and flip. `stet prove --list-clai
 ## What's only tested
 - What each key does is tested, along with the speeds, the presets and the size of a new grid.
 - The rest of the screen is tested, including the zoomed-in board, scrolling, the chart's heights and the panel. The board, the title, the verdict and the chart are compared with a slow, plain model of the game, after fixed and random keys.
-- The colors are tested to be easy to tell apart with 256 colors, and to stay different with 16. With 16, the shade shows only when zoomed in.
+- The colors are tested to be as named above and easy to tell apart with 256 colors, and to stay different with 16. With 16, the shade shows only when zoomed in.
 - It's tested that a map gets completed, in what order, which color an outcome gets, and that the cursor goes to the best flip.
 - It's tested that a challenge is found for each well-known rule at levels 1 to 13. Which goal it has, which corner a second hint takes and which answer is shown are tested too.
 - The built program is timed as it makes a whole map at 80 by 24, and as it answers keys during one at 200 by 60.

@@ -3,13 +3,16 @@ import colors
 import extra/tui
 import ./challenge
 import ./player { Player }
-import ./reading { sidebar_of, tile_of, tiles_on }
+import ./reading { board_of, overview_color_at, sidebar_of, status_line, tile_of, tiles_on }
 
 // A color in Oklab, where equal distances look about equally different. Black to white is 1.
 data Shade { lightness: F64, a: F64, b: F64 }
 
 // A difference that's plain at a glance. One that can just be seen is about 0.02.
 const plain = 0.15
+
+// A gray that's less light than this looks black.
+const near_black = 0.2
 
 fn Shade.distance(self, other: Shade) -> F64 {
   ((@lightness - other.lightness).powi(2) + (@a - other.a).powi(2) + (@b - other.b).powi(2)).sqrt()
@@ -19,6 +22,7 @@ fn Shade.hue(self) -> Text {
   if (@a * @a + @b * @b).sqrt() < 0.04 { return "gray" }
   degrees = @b.atan2(@a).to_degrees().to_int_clamped(-180, 180).floor_mod(360)
   match degrees {
+    20..=35 => "red"
     40..=75 => "orange"
     95..=120 => "yellow"
     130..=165 => "green"
@@ -195,6 +199,26 @@ test "the map's five kinds and the cursor differ plainly in color, and still dif
   }
 
   expect Set.of(map_colors().map(in_16_colors)).size == 7
+}
+
+test "the map is black, blue, orange or red, by what a flip comes to" {
+  set_time_limit(120s)
+  var player = Player.new(seed: 3)
+  _ = player.press(">".repeat(10) + "m")
+  _ = player.finish_map()
+  drawn = board_of(player.frame())
+  cases: List<(Cell, Text, Text)> = [
+    (Cell { x: 4, y: 0 }, "gray", "heals at generation 101"),
+    (Cell { x: 34, y: 7 }, "blue", "heals at generation 107"),
+    (Cell { x: 0, y: 0 }, "orange", "still apart at generation 200, 184 cells differ"),
+    (Cell { x: 2, y: 0 }, "red", "taken over at generation 200, 244 cells differ"),
+  ]
+  for (cell, hue, forecast) in cases {
+    shade = shade_of(overview_color_at(drawn, cell))
+    expect shade.hue() == hue and (shade.lightness < near_black) == (hue == "gray")
+    player.aim_at(cell)
+    expect status_line(player.press("")) == "Flip here: {forecast}."
+  }
 }
 
 test "every character of the map's close-up can be read, with 256 colors or 16" {

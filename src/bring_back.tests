@@ -2,7 +2,7 @@
 import ./app { App }
 import ./experiment { Experiment }
 import ./grid { Cell }
-import ./keyboard { backspace, down, escape, left, right, shift_left, shift_right, tab }
+import ./keyboard { backspace, ctrl, down, escape, left, right, shift_left, shift_right, tab }
 import ./player { Player }
 import ./reading { above_footer, alive, footer_line, map_counts }
 
@@ -64,6 +64,25 @@ test "the last 20 games are kept, even through a challenge" {
   expect alive(player.press(backspace)) == 553
   expect alive(player.press(backspace.repeat(19))) == 517
   expect alive(player.press(backspace)) == 561
+}
+
+test "the oldest game is dropped for a new one, even if Backspace left it" {
+  var player = Player.new(seed: 3)
+  expect alive(player.press("s".repeat(25))) == 561
+  expect alive(player.press(backspace)) == 553 and alive(player.press("d")) == 554
+  var counts = List<Int>()
+  for _ in 0..21 { counts.push(alive(player.press(backspace))) }
+  expect (counts[0], counts[19], counts[20]) == (553, 517, 554) and not counts.has(561)
+}
+
+test "Ctrl-H brings back a game too, and neither Tab's choice nor the random numbers go back" {
+  var player = Player.new(seed: 3), other = Player.new(seed: 3)
+  opening = player.grid()
+  expect alive(player.press("s")) == 528
+  screen = player.press(tab + ctrl('h'))
+  expect player.grid() == opening and alive(screen) == 496 and screen.contains("> survival")
+  expect alive(player.press("s")) == 481 and alive(other.press("ss")) == 481
+  expect player.grid() == other.grid()
 }
 
 // All that has to come back: the grid, rule, histories, flip and generation, the density and the

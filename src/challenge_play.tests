@@ -5,7 +5,7 @@ import ./keyboard { escape, tab }
 import ./pictures { square }
 import ./player { Player }
 import ./preset { Preset }
-import ./reading { briefing_lines }
+import ./reading { alive, briefing_lines, status_line }
 
 test "a challenge is missed, solved, and followed by a harder one" {
   var player = Player.new()
@@ -20,6 +20,26 @@ test "a challenge is missed, solved, and followed by a harder one" {
   expect screen.contains("Solved") and screen.contains("Tries: 2") and screen.contains("paused")
   expect player.glyphs_after("").all((_, tile) => not tile.contains("#"))
   expect player.press("c").contains("Challenge 2")
+}
+
+test "the verdict is about the new history, whichever is showing" {
+  solved = "Solved: the patch is empty at generation 2. Press c for another."
+  var player = Player.new(seed: 3)
+  _ = player.press("cf>")
+  for (history, count) in [("old", 3), ("new", 0)] {
+    screen = player.press("v")
+    expect screen.contains("Showing the {history} history") and status_line(screen) == solved
+    expect player.glyphs_after("").count((_, glyph) => glyph == "##") == count
+  }
+}
+
+test "a level is kept under a new rule" {
+  var player = Player.new(seed: 3)
+  expect player.press("cf>").contains("Solved")
+  _ = player.press(escape)
+  screen = player.press("pc")
+  expect briefing_lines(screen)[..2] == ["Challenge 2", "Rule: B36/S23"]
+  expect status_line(screen).ends_with("to leave the patch alive at generation 3.")
 }
 
 // Tries every flip, and counts those that leave the patch as asked.
@@ -86,6 +106,21 @@ test "Esc brings back free play's speed and choice of history, after one challen
   expect player.press("c").contains("10 a second")
   expect player.press(each("--", "--vvc", "-fc-h")).contains(" 2 a second")
   expect player.press(escape) == before
+}
+
+test "running and rewinding a challenge leaves free play's zoom and density as they were" {
+  var player = Player.new(seed: 3)
+  screen = player.press("]")
+  before = player.frame().runs()
+  expect alive(screen) == 606 and screen.contains("Scatter: 35%") and screen.contains("▀")
+
+  _ = player.press("c ")
+  expect status_line(player.wait(1s))
+    == "With no flip: the patch isn't empty at generation 2. Aim again with the arrows."
+  _ = player.press("r")
+  expect player.wait(1s).contains("generation 0 ")
+  _ = player.press(escape)
+  expect player.frame().runs() == before
 }
 
 test "z in a challenge doesn't zoom free play out of sight" {

@@ -6,7 +6,7 @@ import extra/tui
 import ./grid { Cell }
 import ./keyboard { alt, backspace, ctrl, escape, left, right, shift_right, up }
 import ./player { Player }
-import ./reading { close_up, tiles_on }
+import ./reading { close_up, status_line, tiles_on }
 
 // The program sends this as it puts the terminal back.
 const leave_screen = "\x1b[?1049l"
@@ -100,6 +100,16 @@ test "an Alt key leaves a challenge as it is, and free play too once Esc has gon
   // An Alt-q that quit would leave the z unread.
   screen = screen_after(alt(each("f", "s", "c", "q", backspace)) + "z")
   expect screen.words().list() == player.press("z").words().list()
+}
+
+test "Alt-Esc leaves a challenge, since it arrives as Esc twice" {
+  run_as_written()
+  Env.arguments = ["--seed", "3"]
+  Env.vars["TERM"] = "xterm-256color"
+  Stdin.after(100ms, ">f.>c")
+  screen = screen_after(alt(escape))
+  expect screen.contains("generation 21   309 alive") and screen.contains("Cursor 27,16:")
+  expect status_line(screen) == "Still apart: 49 cells differ, in 4 of 16 regions. Flipped at 10."
 }
 
 test "with Alt held too, Ctrl-C and Ctrl-Z only close the list of keys" {
