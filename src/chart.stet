@@ -1,15 +1,13 @@
 // Draws what has happened over time.
 import extra/tui { Color, Frame, Style }
-import ./board { Look }
 import ./experiment { Experiment }
+import ./palette { flip_color, healed_color }
 
 const eighths: List<Text> = [" ", "▁", "▂", "▃", "▄", "▅", "▆", "▇", "█"]
 
 // The top of the scale is at least this, so that a few stray cells don't look like a flood.
 const min_scale = 32
 const label_width = 7
-
-pub const healed_color: Color = :green
 
 // A line from generation 0 to the furthest that was reached, with a dot at the present and a
 // diamond at the flip.
@@ -25,7 +23,7 @@ pub fn draw_timeline(edit frame: Frame, experiment: Experiment) {
   if experiment.change is some(change) {
     flip = change.generation * (length - 1) / max(history.furthest, 1)
     if flip != present {
-      frame.put("0 ".size + flip, 0, "◆", Style { color: Look.only_new.color })
+      frame.put("0 ".size + flip, 0, "◆", Style { color: flip_color })
     }
   }
 }

@@ -1,7 +1,7 @@
 // Aiming and flipping in free play, and how the two histories are drawn.
-import ./board { Look }
 import ./grid { Cell }
 import ./keyboard { right, shift_left, up }
+import ./palette { Look }
 import ./player { Player }
 import ./reading { board_of, close_up }
 

@@ -1,7 +1,7 @@
 // Reads the parts of the screen. The layout is written out here, and not taken from the view.
 import extra/tui { Color, Frame, Run, Style }
-import ./board { Kind }
 import ./grid { Cell }
+import ./palette { Kind }
 
 // The title is above the board, and the timeline, the status, the chart and the footer are below.
 const board_top = 1

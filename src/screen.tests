@@ -1,12 +1,12 @@
 // Plays the game by its keys, and compares what's on the screen with the plain model.
 import random
 import extra/tui { Color, Frame }
-import ./board { Kind, Look }
 import ./challenge { Puzzle }
 import ./chart
 import ./grid { Cell, Grid }
 import ./keyboard { down, right, shift_left, shift_up }
 import ./model { Model }
+import ./palette { Kind, Look }
 import ./player { Player }
 import ./preset { Preset }
 import ./reading {

@@ -2,11 +2,12 @@
 import extra/term_ui as ui
 import extra/tui { Run, Style }
 import ./app { App, Lens }
-import ./board { Kind, Look, Mark, kind_of }
 import ./flip_map { FlipMap }
+import ./palette { Kind, Look, Mark }
 import ./preset { Preset }
 import ./round { Round }
 import ./rule { Part }
+import ./tiles { kind_of }
 
 pub const width = 24
 
@@ -60,7 +61,7 @@ fn briefing(round: Round) {
   ui.styled_text(
     [
       Run { text: "the " },
-      Run { text: "··patch··", style: board.patch_style },
+      Run { text: "··patch··", style: palette.patch_style },
       Run { text: " is " },
       Run { text: puzzle.goal.name, style: Style { bold: true } },
     ],
@@ -109,7 +110,7 @@ fn map_legend(map: FlipMap, is_close_up: Bool) {
   }
 
   if is_close_up {
-    ui.styled_text([Run { text: board.life_glyph }, caption("alive")], wraps: false)
+    ui.styled_text([Run { text: palette.life_glyph }, caption("alive")], wraps: false)
   } else {
     ui.label("z shows the live cells", style: muted)
   }
@@ -122,7 +123,7 @@ fn look_row(look: Look) {
 // This goes below the same three kinds of cell as they look outside the patch.
 fn patch_row() {
   samples = [Look.alive, :only_new, :only_old].flat_map(look => {
-    (text, style) = board.patch_tile(look)
+    (text, style) = palette.patch_tile(look)
     [Run { text, style }, caption("")]
   })
 

@@ -2,14 +2,11 @@
 import extra/term_ui as ui
 import extra/tui { Color, Run, Style }
 import ./app { App }
-import ./board { Look }
-import ./chart { healed_color }
 import ./experiment { Experiment }
+import ./palette { apart_color, healed_color, missed_color, solved_color, taken_over_color }
 import ./round { Round }
 import ./trial { Outcome }
 import ./verdict { judge, region_count }
-
-pub const taken_over_color: Color = :red
 
 pub fn show(app: App) {
   if app.round is some(round) {
@@ -68,7 +65,7 @@ fn outcome(experiment: Experiment) {
     )
     :apart(regions) => announce(
       "Still apart",
-      Look.only_new.color,
+      apart_color,
       "{differ}, in {regions} of {region_count} regions. {flipped}",
     )
     :taken_over =>
@@ -87,11 +84,11 @@ fn progress(round: Round) {
   asked = "{puzzle.goal.name} at generation {puzzle.deadline}"
   if attempt.is_solved() {
     word = if round.saw_answer { "Answer" } else { "Solved" }
-    announce(word, healed_color, "the patch is {asked}. Press c for another.")
+    announce(word, solved_color, "the patch is {asked}. Press c for another.")
   } else if not attempt.is_at_deadline() {
     ui.label("Aim with the arrows and flip with f, to leave the patch {asked}.")
   } else {
     word = if attempt.experiment.change is none { "With no flip" } else { "Missed" }
-    announce(word, :yellow, "the patch isn't {asked}. Aim again with the arrows.")
+    announce(word, missed_color, "the patch isn't {asked}. Aim again with the arrows.")
   }
 }

@@ -2,11 +2,12 @@
 import extra/term_ui as ui
 import extra/tui { Run, Style }
 import ./app { App, Motion }
-import ./board { Look }
+import ./board
 import ./chart
 import ./experiment { Experiment }
 import ./grid { Side }
 import ./keys
+import ./palette { apart_color, notice_color, taken_over_color }
 import ./sidebar
 import ./status
 import ./verdict { judge }
@@ -85,7 +86,7 @@ fn title(app: App) {
 fn differences(experiment: Experiment) {
   verdict = judge(experiment)
   counts: List<Size> = if verdict is none { [] } else { experiment.change?.counts else [] }
-  color = if verdict is some(:taken_over) { status.taken_over_color } else { Look.only_new.color }
+  color = if verdict is some(:taken_over) { taken_over_color } else { apart_color }
   ui.canvas(
     height: :fixed(chart_rows),
     (edit frame) => chart.draw_differences(edit frame, counts, color),
@@ -93,7 +94,10 @@ fn differences(experiment: Experiment) {
 }
 
 fn footer(app: App) {
-  if app.notice is some(notice) { return ui.label(notice, style: Style { color: :yellow }) }
+  if app.notice is some(notice) {
+    return ui.label(notice, style: Style { color: notice_color })
+  }
+
   hints = if app.map() is not none {
     "m close map  l look-ahead  b best  n next  t slowest  f flip  ? keys  q quit"
   } else if app.round is none {

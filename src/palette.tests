@@ -1,9 +1,12 @@
-// These judge the colors on the screen by how they look, so they name none of the board's numbers.
+// These judge the colors on the screen by how they look, so they name none of the palette's
+// numbers.
 import colors
 import extra/tui
 import ./challenge
+import ./grid { Cell }
 import ./player { Player }
 import ./reading { board_of, overview_color_at, sidebar_of, status_line, tile_of, tiles_on }
+import ./tiles { close_up_tile }
 
 // A color in Oklab, where equal distances look about equally different. Black to white is 1.
 data Shade { lightness: F64, a: F64, b: F64 }
