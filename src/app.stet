@@ -147,7 +147,7 @@ pub fn App.is_cursor_on_life(self) -> Bool {
 
 spec fn has_cursor_on_grid(app: App) -> Bool {
   if app.round is some(round) {
-    round.attempt.challenge.puzzle.start.value.has(app.cursor)
+    round.puzzle().start.value.has(app.cursor)
   } else {
     app.sandbox.original.start.value.has(app.cursor)
   }
@@ -259,9 +259,9 @@ pub fn App.apply(edit self, action: Action) {
 
   claim if @round != old @round and action is :new_challenge {
     @round is some(round)
-      and round.attempt.challenge.puzzle.rule == @sandbox.original.rule
+      and round.puzzle().rule == @sandbox.original.rule
       and round.level == (old self).next_level()
-      and round.attempt.challenge.puzzle.deadline == min(round.level + 1, 12)
+      and round.puzzle().deadline == min(round.level + 1, 12)
   }
 
   claim if action is :leave_challenge { @round is none }
@@ -491,11 +491,7 @@ pub fn App.tick(edit self) {
 fn App.travel(edit self, steps: Int) {
   spec wanted = max((old self).experiment().generation() + steps, 0)
   claim @experiment().generation()
-    == if @round is some(round) {
-      min(wanted, round.attempt.challenge.puzzle.deadline)
-    } else {
-      wanted
-    }
+    == if @round is some(round) { min(wanted, round.puzzle().deadline) } else { wanted }
 
   target = max(@experiment().generation() + steps, 0)
   if edit @round is some(round) {

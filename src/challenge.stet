@@ -14,7 +14,7 @@ pub const patch_side = 3
 pub type Goal = alive | empty
 pub type Level = Size where it >= 1
 
-// `patch` is the top left cell of the marked square.
+// `patch` is the top left cell of the patch.
 pub data Puzzle { start: Frozen<Grid>, rule: Rule, patch: Cell, goal: Goal, deadline: Size }
   where patch.x + patch_side <= start.value.width and patch.y + patch_side <= start.value.height
 
@@ -47,7 +47,7 @@ pub type Challenge {
   claim count_solutions(@puzzle) <= 20
   claim @solution_count == count_solutions(@puzzle)
 
-pub fn Puzzle.marks(self, cell: Cell) -> Bool {
+pub fn Puzzle.is_in_patch(self, cell: Cell) -> Bool {
   // The cells that are drawn as the patch are the nine that `ends_well` judges.
   claim result == (@patch.x <= cell.x <= @patch.x + 2 and @patch.y <= cell.y <= @patch.y + 2)
 
@@ -155,7 +155,7 @@ pub fn Challenge.make(rule: Rule, level: Level, edit rng: Rng) -> Challenge? {
   none
 }
 
-// Runs every flip, and then marks a patch that a few of them change.
+// Runs every flip, and then chooses a patch that a few of them change.
 fn best_challenge(
   start: Frozen<Grid>,
   rule: Rule,

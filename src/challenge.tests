@@ -30,7 +30,7 @@ fn survivors(puzzle: Puzzle, flip: Cell?) -> Int {
     live = next
   }
 
-  live.count(((x, y)) => puzzle.marks(Cell { x, y }))
+  live.count(((x, y)) => puzzle.is_in_patch(Cell { x, y }))
 }
 
 fn solves(puzzle: Puzzle, flip: Cell?) -> Bool {

@@ -187,11 +187,11 @@ test "the board tells apart the square, live cells and the patch, in any challen
   for step in steps {
     tiles = player.glyphs_after(step.keys)
     round = player.app.round else panic("no challenge")
-    puzzle = round.attempt.challenge.puzzle
+    puzzle = round.puzzle()
     var meanings = Map<Text, (Bool, Bool, Bool)>()
     for cell, tile in tiles {
       if cell == player.app.cursor or cell == round.attempt.experiment.change?.cell { continue }
-      facts = (round.is_worth_trying(cell), puzzle.start.value.is_alive(cell), puzzle.marks(cell))
+      facts = (round.is_marked(cell), puzzle.start.value.is_alive(cell), puzzle.is_in_patch(cell))
       expect meanings.get_or_insert(tile, facts) == facts
     }
   }

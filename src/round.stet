@@ -56,6 +56,8 @@ pub fn Round.new(take challenge: Challenge, level: Level) -> Round {
   Round { attempt: Attempt.new(challenge), level }
 }
 
+pub fn Round.puzzle(self) -> read Puzzle { @attempt.challenge.puzzle }
+
 pub fn Round.go_to(edit self, generation: Size) {
   claim if @attempt.is_solved() and not @saw_answer { @is_won }
 
@@ -76,15 +78,13 @@ pub fn Round.give_hint(edit self, edit rng: Rng) {
   // Asking again marks no cell that wasn't marked before.
   claim if old @hint is not none {
     every cell: Cell {
-      if @attempt.challenge.puzzle.start.value.has(cell) and @is_worth_trying(cell) {
-        (old self).is_worth_trying(cell)
-      }
+      if @puzzle().start.value.has(cell) and @is_marked(cell) { (old self).is_marked(cell) }
     }
   }
 
   // The second hint drops the outer ring of the first, whenever that leaves a flip that works.
   claim if old @hint is some(middle) and old @closer_hint is none {
-    (@closer_hint == middle) == has_solution_near(@attempt.challenge.puzzle, middle, 1)
+    (@closer_hint == middle) == has_solution_near(@puzzle(), middle, 1)
   }
 
   if @closer_hint is not none { return }
@@ -111,9 +111,9 @@ fn narrow(played: Challenge, middle: Cell) -> Cell {
 }
 
 pub spec fn Round.shows_a_marked_solution(self) -> Bool {
-  puzzle = @attempt.challenge.puzzle
+  puzzle = @puzzle()
   @attempt.experiment.change is some(change)
-    and @is_worth_trying(change.cell)
+    and @is_marked(change.cell)
     and ends_well(puzzle, puzzle.start.value.flipped(change.cell))
 }
 
@@ -132,7 +132,7 @@ pub fn Round.show_answer(edit self) -> ignorable Cell {
 
 fn Round.answer(self) -> Cell {
   played = @attempt.challenge
-  if @is_worth_trying(played.solution) { return played.solution }
+  if @is_marked(played.solution) { return played.solution }
 
   // `square_holds_a_solution` proves both of these.
   middle = @closer_hint else panic("only the second hint can leave that flip out")
@@ -155,18 +155,18 @@ spec fn can_reach_patch(puzzle: Puzzle, cell: Cell) -> Bool {
 }
 
 // Whether this cell is in the latest hint or, without one, could affect the patch in time.
-pub fn Round.is_worth_trying(self, cell: Cell) -> Bool {
-  require @attempt.challenge.puzzle.start.value.has(cell)
+pub fn Round.is_marked(self, cell: Cell) -> Bool {
+  require @puzzle().start.value.has(cell)
   claim result
     == if @closer_hint is some(middle) {
-      is_within(@attempt.challenge.puzzle.start.value, middle, 1, cell.x, cell.y)
+      is_within(@puzzle().start.value, middle, 1, cell.x, cell.y)
     } else if @hint is some(middle) {
-      is_within(@attempt.challenge.puzzle.start.value, middle, 2, cell.x, cell.y)
+      is_within(@puzzle().start.value, middle, 2, cell.x, cell.y)
     } else {
-      can_reach_patch(@attempt.challenge.puzzle, cell)
+      can_reach_patch(@puzzle(), cell)
     }
 
-  puzzle = @attempt.challenge.puzzle
+  puzzle = @puzzle()
   grid = puzzle.start.value
   if @closer_hint is some(middle) { return grid.distance(middle, cell) <= closer_hint_reach }
   if @hint is some(middle) { return grid.distance(middle, cell) <= hint_reach }
@@ -178,17 +178,17 @@ pub fn Round.is_worth_trying(self, cell: Cell) -> Bool {
 // With a hint or without, the square of where to look holds a flip that solves the challenge.
 pub proof fn square_holds_a_solution(round: Round) {
   claim any flip: Cell {
-    asked = round.attempt.challenge.puzzle
+    asked = round.puzzle()
     asked.start.value.has(flip)
-      and round.is_worth_trying(flip)
+      and round.is_marked(flip)
       and ends_well(asked, asked.start.value.flipped(flip))
   }
 
   // Until the second hint, it holds the very flip that the challenge was made from.
-  claim if round.closer_hint is none { round.is_worth_trying(round.attempt.challenge.solution) }
+  claim if round.closer_hint is none { round.is_marked(round.attempt.challenge.solution) }
 
   // A flip outside the square couldn't have changed the patch by the deadline.
-  (puzzle, solution) = (round.attempt.challenge.puzzle, round.attempt.challenge.solution)
+  (puzzle, solution) = (round.puzzle(), round.attempt.challenge.solution)
   (start, flipped) = (puzzle.start.value, puzzle.start.value.flipped(solution))
   prove every y in puzzle.patch.y..puzzle.patch.y + challenge.patch_side {
     every x in puzzle.patch.x..puzzle.patch.x + challenge.patch_side {

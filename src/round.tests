@@ -56,7 +56,7 @@ test "a hint doesn't give away where in it the solution is" {
 fn Round.square(self) -> Set<Cell> {
   (width, height) = (challenge.width, challenge.height)
   cells = List.filled_by(width * height, i => Cell { x: i % width, y: i / width })
-  Set.of(cells.filter(cell => @is_worth_trying(cell)))
+  Set.of(cells.filter(cell => @is_marked(cell)))
 }
 
 fn Round.is_solved_by(self, cell: Cell) -> Bool {

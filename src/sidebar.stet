@@ -53,8 +53,7 @@ fn setup(app: App) {
 }
 
 fn briefing(round: Round) {
-  challenge = round.attempt.challenge
-  puzzle = challenge.puzzle
+  puzzle = round.puzzle()
   ui.label("Challenge {round.level}", style: Style { bold: true })
   rule_line(puzzle.rule.notation())
   ui.label("Flip one cell so that")
@@ -72,7 +71,7 @@ fn briefing(round: Round) {
     if puzzle.goal is :alive { "One live cell is enough." } else { "No cell in it may live." },
     style: muted,
   )
-  ui.label(tally(challenge.solution_count, round.tries), style: muted)
+  ui.label(tally(round.attempt.challenge.solution_count, round.tries), style: muted)
 }
 
 // Many tries only fit without the word "flips".

@@ -80,7 +80,7 @@ fn progress(round: Round) {
   claim if is_earned { announce called }
 
   attempt = round.attempt
-  puzzle = attempt.challenge.puzzle
+  puzzle = round.puzzle()
   asked = "{puzzle.goal.name} at generation {puzzle.deadline}"
   if attempt.is_solved() {
     word = if round.saw_answer { "Answer" } else { "Solved" }

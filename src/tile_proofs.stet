@@ -7,7 +7,7 @@ spec fn is_in_plain_view(app: App, cell: Cell) -> Bool {
   app.lens is :both
     and app.round is some(round)
     and round.attempt.experiment.original.generation == 0
-    and round.attempt.challenge.puzzle.start.value.has(cell)
+    and round.puzzle().start.value.has(cell)
     and cell != app.cursor
     and round.attempt.experiment.change?.cell != cell
 }
@@ -17,16 +17,16 @@ spec fn is_in_plain_view(app: App, cell: Cell) -> Bool {
 pub proof fn tiles_hide_nothing(app: App, round: Round, a: Cell, b: Cell) {
   require app.round == round, is_in_plain_view(app, a), is_in_plain_view(app, b)
   claim if close_up_tile(app, a).0 == close_up_tile(app, b).0 {
-    puzzle = round.attempt.challenge.puzzle
-    round.is_worth_trying(a) == round.is_worth_trying(b)
+    puzzle = round.puzzle()
+    round.is_marked(a) == round.is_marked(b)
       and puzzle.start.value.is_alive(a) == puzzle.start.value.is_alive(b)
-      and puzzle.marks(a) == puzzle.marks(b)
+      and puzzle.is_in_patch(a) == puzzle.is_in_patch(b)
   }
 
   // A cell in the square has one of the marks, and so has any cell that's drawn like it.
   prove every mark: Mark {
     if close_up_tile(app, a).0 == mark.glyph and close_up_tile(app, b).0 == mark.glyph {
-      round.is_worth_trying(a) and round.is_worth_trying(b)
+      round.is_marked(a) and round.is_marked(b)
     }
   } by {
     marks_show_the_square(app, round, a, mark)
@@ -40,13 +40,13 @@ pub proof fn tiles_hide_nothing(app: App, round: Round, a: Cell, b: Cell) {
 // in the patch. Only the cursor may cover them.
 pub proof fn tiles_show_every_difference(app: App, round: Round, a: Cell, b: Cell) {
   require app.round == round, app.lens is :both
-  require round.attempt.challenge.puzzle.start.value.has(a), not shows_cursor(app, a)
-  require round.attempt.challenge.puzzle.start.value.has(b), not shows_cursor(app, b)
+  require round.puzzle().start.value.has(a), not shows_cursor(app, a)
+  require round.puzzle().start.value.has(b), not shows_cursor(app, b)
   claim if close_up_tile(app, a).0 == close_up_tile(app, b).0 {
-    (experiment, puzzle) = (app.experiment(), round.attempt.challenge.puzzle)
+    (experiment, puzzle) = (app.experiment(), round.puzzle())
     experiment.old_grid().is_alive(a) == experiment.old_grid().is_alive(b)
       and experiment.new_grid().is_alive(a) == experiment.new_grid().is_alive(b)
-      and puzzle.marks(a) == puzzle.marks(b)
+      and puzzle.is_in_patch(a) == puzzle.is_in_patch(b)
   }
 }
 
@@ -54,10 +54,10 @@ pub proof fn tiles_show_every_difference(app: App, round: Round, a: Cell, b: Cel
 pub proof fn marks_show_the_square(app: App, round: Round, cell: Cell, mark: Mark) {
   require app.round == round, is_in_plain_view(app, cell)
   claim (close_up_tile(app, cell).0 == mark.glyph) == {
-    puzzle = round.attempt.challenge.puzzle
-    round.is_worth_trying(cell)
+    puzzle = round.puzzle()
+    round.is_marked(cell)
       and puzzle.start.value.is_alive(cell) == (mark is :alive | :alive_in_patch)
-      and puzzle.marks(cell) == (mark is :alive_in_patch | :empty_in_patch)
+      and puzzle.is_in_patch(cell) == (mark is :alive_in_patch | :empty_in_patch)
   }
 }
 

@@ -61,8 +61,8 @@ pub table kind_of(outcome: Outcome?) -> Kind {
 
 fn history_tile(app: App, cell: Cell) -> (Str, Style) {
   seen = look(app, cell)
-  is_in_patch = app.round is some(round) and round.attempt.challenge.puzzle.marks(cell)
-  if is_marked(app, cell) and mark_for(seen, is_in_patch) is some(mark) {
+  is_in_patch = app.round is some(round) and round.puzzle().is_in_patch(cell)
+  if shows_mark(app, cell) and mark_for(seen, is_in_patch) is some(mark) {
     (mark.glyph, mark.style())
   } else if is_in_patch {
     palette.patch_tile(seen)
@@ -107,8 +107,8 @@ fn is_shaded(app: App, cell: Cell) -> Bool {
   experiment.old_grid().distance(flip, cell) <= age
 }
 
-fn is_marked(app: App, cell: Cell) -> Bool {
-  app.lens is :both and app.aiming_round() is some(round) and round.is_worth_trying(cell)
+fn shows_mark(app: App, cell: Cell) -> Bool {
+  app.lens is :both and app.aiming_round() is some(round) and round.is_marked(cell)
 }
 
 // The cell that was flipped shows the flip instead of a mark.
