@@ -6,7 +6,7 @@ import ./flip_map { FlipMap }
 import ./grid { Cell, Grid, Percent, Side }
 import ./preset { Preset }
 import ./ranking
-import ./round { Round }
+import ./round { Round, is_next_hint }
 import ./rule { Neighbors, Part, Rule }
 
 pub type Action =
@@ -268,19 +268,17 @@ pub fn App.apply(edit self, action: Action) {
 
   // A challenge begins with no hint, and only asking changes its hints.
   claim if @round != old @round and action is :new_challenge {
-    @round is some(round) and round.hints() is (none, none)
+    @round is some(round) and round.hint is :not_asked
   }
 
   claim if old @round is some(before)
       and not (action is :hint | :new_challenge | :leave_challenge) {
-    @round is some(round) and round.hints() == before.hints()
+    @round is some(round) and round.hint == before.hint
   }
 
   // The first asking gives the first hint, and the next gives the second.
   claim if action is :hint and old @round is some(before) {
-    @round is some(round)
-      and round.hints().0 is not none
-      and (round.hints().1 is not none) == (before.hints().0 is not none)
+    @round is some(round) and is_next_hint(before.hint, round.hint)
   }
 
   // Asking costs neither a try nor a level, whether that's been earned or is still to be.
@@ -462,7 +460,7 @@ pub fn App.tick(edit self) {
   claim @free_play_settings() == (old self).free_play_settings()
   claim @round?.attempt.challenge == (old @round)?.attempt.challenge
   claim @round?.level == (old @round)?.level and @level == old @level
-  claim if old @round is some(before) { @round is some(round) and round.hints() == before.hints() }
+  claim if old @round is some(before) { @round is some(round) and round.hint == before.hint }
   claim @next_level() >= (old self).next_level()
   claim if old @round is some(before) and before.saw_answer {
     @round?.saw_answer == true and @next_level() == (old self).next_level()

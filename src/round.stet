@@ -6,8 +6,11 @@ import ./challenge { Challenge, Level, Puzzle, ends_well, has_solution_near }
 import ./grid { Cell }
 import ./light_cone { far_cells_agree, is_within }
 
-// A hint is a square that reaches this far from its middle.
-const hint_reach = 2
+// A hint is a square, and this holds the middle of the latest.
+pub type Hint = not_asked | first(middle: Cell) | closer(middle: Cell)
+
+// How far each square reaches from its middle.
+const first_hint_reach = 2
 const closer_hint_reach = 1
 
 pub type Round {
@@ -16,21 +19,9 @@ pub type Round {
   pub readonly tries: Size = 0,
   pub readonly saw_answer: Bool = false,
   is_won: Bool = false,
-  // The middles of the first hint and of the second.
-  hint: Cell? = none,
-  closer_hint: Cell? = none,
+  pub readonly hint: Hint = :not_asked,
 }
-  claim if @hint is some(middle) {
-    grid = @attempt.challenge.puzzle.start.value
-    solution = @attempt.challenge.solution
-    grid.has(middle) and is_within(grid, middle, hint_reach, solution.x, solution.y)
-  }
-  claim if @closer_hint is some(middle) {
-    puzzle = @attempt.challenge.puzzle
-    @hint is not none
-      and puzzle.start.value.has(middle)
-      and has_solution_near(puzzle, middle, closer_hint_reach)
-  }
+  claim fits(@hint, @attempt.challenge)
   claim every method {
     @attempt.challenge == old @attempt.challenge and @level == old @level
   }
@@ -39,19 +30,34 @@ pub type Round {
     if @is_won != old @is_won { @is_won and @attempt.is_solved() and not @saw_answer }
   }
   claim every method except [show_answer] { @saw_answer == old @saw_answer }
-  // Neither hint moves once it's shown, or several would pin down the answer.
-  claim every method {
-    if old @hint is not none { @hint == old @hint }
-  }
-  claim every method {
-    if old @closer_hint is not none { @closer_hint == old @closer_hint }
-  }
+  claim every method except [give_hint] { @hint == old @hint }
 
-pub spec fn Round.hints(self) -> (Cell?, Cell?) { (@hint, @closer_hint) }
+// The first hint holds the flip that the challenge was made from, and the second holds some flip
+// that works.
+spec fn fits(hint: Hint, played: Challenge) -> Bool {
+  (grid, solution) = (played.puzzle.start.value, played.solution)
+  match hint {
+    :not_asked => true
+    :first(middle) =>
+      grid.has(middle) and is_within(grid, middle, first_hint_reach, solution.x, solution.y)
+    :closer(middle) =>
+      grid.has(middle) and has_solution_near(played.puzzle, middle, closer_hint_reach)
+  }
+}
+
+// Asking gives the first hint, and then the second. That one never moves, or several would pin down
+// the answer.
+pub spec fn is_next_hint(before: Hint, after: Hint) -> Bool {
+  match before {
+    :not_asked => after is :first(_)
+    :first(_) => after is :closer(_)
+    :closer(_) => after == before
+  }
+}
 
 pub fn Round.new(take challenge: Challenge, level: Level) -> Round {
   claim result.attempt.challenge == challenge and result.level == level
-  claim not result.is_won and not result.saw_answer and result.hint is none
+  claim not result.is_won and not result.saw_answer and result.hint is :not_asked
 
   Round { attempt: Attempt.new(challenge), level }
 }
@@ -73,28 +79,32 @@ pub fn Round.try_flip(edit self, cell: Cell) {
 pub fn Round.undo_flip(edit self) { @attempt.undo_flip() }
 
 pub fn Round.give_hint(edit self, edit rng: Rng) {
-  claim @hint is not none and (@closer_hint is not none) == (old @hint is not none)
+  claim is_next_hint(old @hint, @hint)
 
   // Asking again marks no cell that wasn't marked before.
-  claim if old @hint is not none {
+  claim if old @hint is not :not_asked {
     every cell: Cell {
       if @puzzle().start.value.has(cell) and @is_marked(cell) { (old self).is_marked(cell) }
     }
   }
 
   // The second hint drops the outer ring of the first, whenever that leaves a flip that works.
-  claim if old @hint is some(middle) and old @closer_hint is none {
-    (@closer_hint == middle) == has_solution_near(@puzzle(), middle, 1)
+  claim if old @hint is :first(middle) {
+    (@hint == :closer(middle)) == has_solution_near(@puzzle(), middle, 1)
   }
 
-  if @closer_hint is not none { return }
-  if @hint is some(middle) {
-    @closer_hint = narrow(@attempt.challenge, middle)
-    return
+  match @hint {
+    :not_asked => @hint = :first(near_solution(@attempt.challenge, edit rng))
+    :first(middle) => @hint = :closer(narrow(@attempt.challenge, middle))
+    :closer(_) => {}
   }
+}
 
-  (right, down) = (rng.between(-hint_reach, hint_reach), rng.between(-hint_reach, hint_reach))
-  @hint = @attempt.experiment.old_grid().moved(@attempt.challenge.solution, right, down)
+// Returns the middle of the first hint, which may have the solution anywhere in it.
+fn near_solution(played: Challenge, edit rng: Rng) -> Cell {
+  right = rng.between(-first_hint_reach, first_hint_reach)
+  down = rng.between(-first_hint_reach, first_hint_reach)
+  played.puzzle.start.value.moved(played.solution, right, down)
 }
 
 // Returns the middle of the second hint, given the first's. It only differs if dropping the outer
@@ -134,9 +144,9 @@ fn Round.answer(self) -> Cell {
   played = @attempt.challenge
   if @is_marked(played.solution) { return played.solution }
 
-  // `square_holds_a_solution` proves both of these.
-  middle = @closer_hint else panic("only the second hint can leave that flip out")
-  played.puzzle.first_solution_near(middle, closer_hint_reach) else panic("it holds a solution")
+  // `square_holds_a_solution` proves that there's one.
+  (middle, reach) = @marked_square()
+  played.puzzle.first_solution_near(middle, reach) else panic("the square holds a solution")
 }
 
 pub fn Round.next_level(self) -> Level {
@@ -154,25 +164,29 @@ spec fn can_reach_patch(puzzle: Puzzle, cell: Cell) -> Bool {
   }
 }
 
-// Whether this cell is in the latest hint or, without one, could affect the patch in time.
+// Returns the middle of the square of where to look, and how far the square reaches from there.
+fn Round.marked_square(self) -> (Cell, Int) {
+  match @hint {
+    :not_asked => {
+      (puzzle, half) = (@puzzle(), challenge.patch_side / 2)
+      (Cell { x: puzzle.patch.x + half, y: puzzle.patch.y + half }, half + puzzle.deadline)
+    }
+    :first(middle) => (middle, first_hint_reach)
+    :closer(middle) => (middle, closer_hint_reach)
+  }
+}
+
+// Whether this cell is in the square of where to look.
 pub fn Round.is_marked(self, cell: Cell) -> Bool {
   require @puzzle().start.value.has(cell)
-  claim result
-    == if @closer_hint is some(middle) {
-      is_within(@puzzle().start.value, middle, 1, cell.x, cell.y)
-    } else if @hint is some(middle) {
-      is_within(@puzzle().start.value, middle, 2, cell.x, cell.y)
-    } else {
-      can_reach_patch(@puzzle(), cell)
-    }
+  claim result == match @hint {
+    :not_asked => can_reach_patch(@puzzle(), cell)
+    :first(middle) => is_within(@puzzle().start.value, middle, 2, cell.x, cell.y)
+    :closer(middle) => is_within(@puzzle().start.value, middle, 1, cell.x, cell.y)
+  }
 
-  puzzle = @puzzle()
-  grid = puzzle.start.value
-  if @closer_hint is some(middle) { return grid.distance(middle, cell) <= closer_hint_reach }
-  if @hint is some(middle) { return grid.distance(middle, cell) <= hint_reach }
-
-  half = challenge.patch_side / 2
-  grid.distance(grid.moved(puzzle.patch, half, half), cell) <= half + puzzle.deadline
+  (middle, reach) = @marked_square()
+  @puzzle().start.value.distance(middle, cell) <= reach
 }
 
 // With a hint or without, the square of where to look holds a flip that solves the challenge.
@@ -185,7 +199,7 @@ pub proof fn square_holds_a_solution(round: Round) {
   }
 
   // Until the second hint, it holds the very flip that the challenge was made from.
-  claim if round.closer_hint is none { round.is_marked(round.attempt.challenge.solution) }
+  claim if round.hint is not :closer(_) { round.is_marked(round.attempt.challenge.solution) }
 
   // A flip outside the square couldn't have changed the patch by the deadline.
   (puzzle, solution) = (round.puzzle(), round.attempt.challenge.solution)

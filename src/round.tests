@@ -47,7 +47,8 @@ test "a hint doesn't give away where in it the solution is" {
   for _ in 0..300 {
     var hinted = copy round
     hinted.give_hint(edit rng)
-    middles.add(hinted.hint else panic("no hint"))
+    :first(middle) = hinted.hint else panic("no hint")
+    middles.add(middle)
   }
 
   expect middles.size == 25
@@ -75,7 +76,7 @@ test "wherever the first hint is, the second holds the answer, and is its middle
   for place in 0..25 {
     middle = grid.moved(found.solution, place % 5 - 2, place / 5 - 2)
     var round = Round.new(found, level)
-    round.hint = middle
+    round.hint = :first(middle)
     first = round.square()
     round.give_hint(edit rng)
     second = round.square()
