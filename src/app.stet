@@ -87,6 +87,7 @@ pub type App {
   is_map_open: Bool = false,
   look_ahead: LookAheadChoice = 0,
   pub readonly round: Round? = none,
+  // The level of the challenge that's being played, or else of the next.
   pub readonly level: Level,
   pub readonly cursor: Cell,
   pub readonly motion: Motion = :paused,
@@ -145,6 +146,13 @@ pub fn App.is_cursor_on_life(self) -> Bool {
   grid.is_alive(@cursor)
 }
 
+// The level of the next challenge to be started.
+fn App.next_level(self) -> Level {
+  claim result == @level + Int(@round?.is_won == true)
+
+  if @round is some(round) and round.is_won { @level + 1 } else { @level }
+}
+
 spec fn has_cursor_on_grid(app: App) -> Bool {
   if app.round is some(round) {
     round.puzzle().start.value.has(app.cursor)
@@ -162,11 +170,6 @@ spec fn has_current_map(app: App) -> Bool {
       and map.look_ahead == look_aheads[app.look_ahead]
       and (app.round is not none or app.motion is :paused)
   }
-}
-
-// The level of the next challenge to be started.
-spec fn App.next_level(self) -> Int {
-  if @round is some(round) { round.next_level() } else { @level }
 }
 
 spec fn App.free_play_settings(self) -> (Gear, Lens) {
@@ -252,16 +255,14 @@ pub fn App.apply(edit self, action: Action) {
 
   // A challenge is kept until it's left, or replaced by one under the rule of free play.
   claim if not (action is :new_challenge | :leave_challenge) {
-    @round?.attempt.challenge == (old @round)?.attempt.challenge
-      and @round?.level == (old @round)?.level
-      and @level == old @level
+    @round?.attempt.challenge == (old @round)?.attempt.challenge and @level == old @level
   }
 
   claim if @round != old @round and action is :new_challenge {
     @round is some(round)
       and round.puzzle().rule == @sandbox.original.rule
-      and round.level == (old self).next_level()
-      and round.puzzle().deadline == min(round.level + 1, 12)
+      and @level == (old self).next_level()
+      and round.puzzle().deadline == min(@level + 1, 12)
   }
 
   claim if action is :leave_challenge { @round is none }
@@ -459,7 +460,7 @@ pub fn App.tick(edit self) {
   claim if @round is not none { @sandbox == old @sandbox }
   claim @free_play_settings() == (old self).free_play_settings()
   claim @round?.attempt.challenge == (old @round)?.attempt.challenge
-  claim @round?.level == (old @round)?.level and @level == old @level
+  claim @level == old @level
   claim if old @round is some(before) { @round is some(round) and round.hint == before.hint }
   claim @next_level() >= (old self).next_level()
   claim if old @round is some(before) and before.saw_answer {
@@ -593,20 +594,22 @@ fn App.bring_back(edit self) {
 }
 
 fn App.new_challenge(edit self) {
-  if @round is some(round) { @level = round.next_level() }
-  found = Challenge.make(@sandbox.original.rule, @level, edit @rng) else {
+  level = @next_level()
+  found = Challenge.make(@sandbox.original.rule, level, edit @rng) else {
     @notice = "No challenge was found for this rule. Try again, or choose another rule."
     return
   }
 
   if @round is none { @set_aside = (@gear, @lens) }
-  @round = Round.new(found, @level)
+  @level = level
+  @round = Round.new(found)
   @lens = :both
   @aim(found.puzzle.patch)
 }
 
 fn App.leave_challenge(edit self) {
-  @level = (@round else return).next_level()
+  if @round is none { return }
+  @level = @next_level()
   @round = none
   (@gear, @lens) = @set_aside
   @aim(@sandbox.change?.cell else @sandbox.old_grid().center())

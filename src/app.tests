@@ -42,14 +42,17 @@ test "a challenge and a hint are shown with both histories, where the marks are"
   expect after([:new_challenge, :change_lens, :hint]).lens is :both
 }
 
-test "a solved challenge raises the level once, however it's left" {
+test "a solved challenge raises the level once, however often it's solved and however it's left" {
   var app = after([:new_challenge])
   app.cursor = (app.round else panic("no challenge")).attempt.challenge.solution
-  for action in [Action.flip, :jump] { app.apply(action) }
+  for _ in 0..each(1, 2) {
+    for action in [Action.flip, :jump] { app.apply(action) }
+  }
+
   if each(false, true) { app.apply(:leave_challenge) }
   for _ in 0..2 {
     app.apply(:new_challenge)
-    expect app.round?.level == 2
+    expect app.round is not none and app.level == 2
   }
 }
 

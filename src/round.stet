@@ -2,7 +2,7 @@
 import random { Rng }
 import ./attempt { Attempt }
 import ./automaton { lives }
-import ./challenge { Challenge, Level, Puzzle, ends_well, has_solution_near }
+import ./challenge { Challenge, Puzzle, ends_well, has_solution_near }
 import ./grid { Cell }
 import ./light_cone { far_cells_agree, is_within }
 
@@ -15,16 +15,13 @@ const closer_hint_reach = 1
 
 pub type Round {
   pub readonly attempt: Attempt,
-  pub readonly level: Level,
   pub readonly tries: Size = 0,
   pub readonly saw_answer: Bool = false,
-  is_won: Bool = false,
+  pub readonly is_won: Bool = false,
   pub readonly hint: Hint = :not_asked,
 }
   claim fits(@hint, @attempt.challenge)
-  claim every method {
-    @attempt.challenge == old @attempt.challenge and @level == old @level
-  }
+  claim every method { @attempt.challenge == old @attempt.challenge }
   // A win is never taken back, and is only given for a solve before the answer was shown.
   claim every method {
     if @is_won != old @is_won { @is_won and @attempt.is_solved() and not @saw_answer }
@@ -55,11 +52,11 @@ pub spec fn is_next_hint(before: Hint, after: Hint) -> Bool {
   }
 }
 
-pub fn Round.new(take challenge: Challenge, level: Level) -> Round {
-  claim result.attempt.challenge == challenge and result.level == level
+pub fn Round.new(take challenge: Challenge) -> Round {
+  claim result.attempt.challenge == challenge
   claim not result.is_won and not result.saw_answer and result.hint is :not_asked
 
-  Round { attempt: Attempt.new(challenge), level }
+  Round { attempt: Attempt.new(challenge) }
 }
 
 pub fn Round.puzzle(self) -> read Puzzle { @attempt.challenge.puzzle }
@@ -147,12 +144,6 @@ fn Round.answer(self) -> Cell {
   // `square_holds_a_solution` proves that there's one.
   (middle, reach) = @marked_square()
   played.puzzle.first_solution_near(middle, reach) else panic("the square holds a solution")
-}
-
-pub fn Round.next_level(self) -> Level {
-  claim result == @level + Int(@is_won)
-
-  if @is_won { @level + 1 } else { @level }
 }
 
 // Whether a difference at this cell could travel to some cell of the patch by the deadline.

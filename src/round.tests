@@ -3,7 +3,7 @@ import ./rule { life }
 
 fn new_round() -> Round {
   var rng = random.new(1)
-  Round.new(Challenge.make(life, 3, edit rng) else panic("none was found"), 3)
+  Round.new(Challenge.make(life, 3, edit rng) else panic("none was found"))
 }
 
 fn Round.solve(edit self) {
@@ -11,34 +11,34 @@ fn Round.solve(edit self) {
   @go_to(100)
 }
 
-test "the level rises once the deadline shows a solve, even after a hint" {
+test "it's won once the deadline shows a solve, even after a hint" {
   var round = new_round(), rng = random.new(1)
   round.give_hint(edit rng)
   round.go_to(100)
   round.try_flip(round.attempt.challenge.solution)
   round.go_to(3)
-  expect round.next_level() == 3
+  expect not round.is_won
   round.go_to(4)
-  expect round.next_level() == 4
+  expect round.is_won
 }
 
-test "a win is kept, and counts once" {
+test "a win is kept" {
   var round = new_round()
   round.solve()
   round.solve()
   round.undo_flip()
   round.go_to(100)
-  expect not round.attempt.is_solved() and round.next_level() == 4
+  expect not round.attempt.is_solved() and round.is_won
   round.show_answer()
   round.go_to(100)
-  expect round.next_level() == 4 and round.tries == 2
+  expect round.is_won and round.tries == 2
 }
 
-test "a solve after the answer was shown doesn't raise the level" {
+test "a solve after the answer was shown isn't a win" {
   var round = new_round()
   round.show_answer()
   round.solve()
-  expect round.attempt.is_solved() and round.next_level() == 3
+  expect round.attempt.is_solved() and not round.is_won
 }
 
 test "a hint doesn't give away where in it the solution is" {
@@ -75,7 +75,7 @@ test "wherever the first hint is, the second holds the answer, and is its middle
   grid = found.puzzle.start.value
   for place in 0..25 {
     middle = grid.moved(found.solution, place % 5 - 2, place / 5 - 2)
-    var round = Round.new(found, level)
+    var round = Round.new(found)
     round.hint = :first(middle)
     first = round.square()
     round.give_hint(edit rng)

@@ -2,6 +2,7 @@
 import extra/term_ui as ui
 import extra/tui { Run, Style }
 import ./app { App, Lens }
+import ./challenge { Level }
 import ./flip_map { FlipMap }
 import ./palette { Kind, Look, Mark }
 import ./preset { Preset }
@@ -21,7 +22,7 @@ table describe(lens: Lens) -> Str {
 
 pub fn show(app: App) {
   ui.column(width: :fixed(width), gap: 1, () => {
-    ui.column(() => if app.round is some(round) { briefing(round) } else { setup(app) })
+    ui.column(() => if app.round is some(round) { briefing(round, app.level) } else { setup(app) })
     ui.column(() => legend(app))
     ui.column(() => cursor(app))
   })
@@ -52,9 +53,9 @@ fn setup(app: App) {
   ui.label("s again  [ ] density", style: muted)
 }
 
-fn briefing(round: Round) {
+fn briefing(round: Round, level: Level) {
   puzzle = round.puzzle()
-  ui.label("Challenge {round.level}", style: Style { bold: true })
+  ui.label("Challenge {level}", style: Style { bold: true })
   rule_line(puzzle.rule.notation())
   ui.label("Flip one cell so that")
   ui.styled_text(
