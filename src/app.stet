@@ -4,6 +4,7 @@ import ./challenge { Challenge, Level }
 import ./experiment { Experiment, is_same_setup }
 import ./flip_map { FlipMap }
 import ./grid { Cell, Grid, Percent, Side }
+import ./map_view { MapView }
 import ./preset { Preset }
 import ./ranking
 import ./round { Round, is_next_hint }
@@ -58,15 +59,7 @@ const density_step = 5
 const first_preset = Preset.life
 const max_kept = 20
 
-// These are in generations, in the order that the player goes through them.
-const look_aheads = [100, 400, 25]
-
-// How many cells times generations the map works through between looks at the keyboard. This takes
-// about 10 ms, which leaves a much slower machine time to answer a key in a quarter of a second.
-const map_work_per_slice = 1_000_000
-
 pub type Gear = Size where it < speeds.size
-type LookAheadChoice = Size where it < look_aheads.size
 
 // What's kept of free play when setting up replaces it.
 type Game { sandbox: Experiment, density: Percent, cursor: Cell }
@@ -82,10 +75,8 @@ pub type App {
   pub readonly sandbox: Experiment,
   // The games that it replaced, newest first. They're Frozen, since each event copies the App.
   kept: List<Frozen<Game>> = [],
-  // Free play's map, which is remembered while it's closed and during a challenge.
-  last_map: FlipMap? = none,
-  is_map_open: Bool = false,
-  look_ahead: LookAheadChoice = 0,
+  // Free play's map, which is remembered during a challenge.
+  map_view: MapView = MapView.new(),
   pub readonly round: Round? = none,
   // The level of the challenge that's being played, or else of the next.
   pub readonly level: Level,
@@ -124,7 +115,7 @@ pub fn App.aiming_round(self) -> read Round? {
 
 // The map, if it's on the screen.
 pub fn App.map(self) -> read FlipMap? {
-  if @is_map_open and @round is none and @last_map is some(map) { map } else { none }
+  if @round is none { @map_view.shown() } else { none }
 }
 
 // The map is about the old history, whichever was chosen before it was opened.
@@ -163,13 +154,8 @@ spec fn has_cursor_on_grid(app: App) -> Bool {
 
 // An open map is about the old history's present, and time stands still while it's on the screen.
 spec fn has_current_map(app: App) -> Bool {
-  if app.is_map_open {
-    app.last_map is some(map)
-      and map.start.value == app.sandbox.original.now.value
-      and map.rule == app.sandbox.original.rule
-      and map.look_ahead == look_aheads[app.look_ahead]
-      and (app.round is not none or app.motion is :paused)
-  }
+  app.map_view.is_current(app.sandbox.original)
+    and (not app.map_view.is_open or app.round is not none or app.motion is :paused)
 }
 
 spec fn App.free_play_settings(self) -> (Gear, Lens) {
@@ -210,9 +196,7 @@ pub fn App.apply(edit self, action: Action) {
 
   // So does its map.
   claim if (old @round is not none or @round is not none) and has_current_map(old self) {
-    @last_map == old @last_map
-      and @is_map_open == old @is_map_open
-      and @look_ahead == old @look_ahead
+    @map_view == old @map_view
   }
 
   // Looking at the map changes neither history, nor the flip, nor the generation.
@@ -221,12 +205,12 @@ pub fn App.apply(edit self, action: Action) {
   }
 
   // The last map is only dropped for one of other cells, another rule or another look-ahead.
-  claim if old @last_map is some(before) {
-    @last_map is some(map)
+  claim if old @map_view.last is some(before) {
+    @map_view.last is some(map)
       and (map == before or not map.is_about(before.start.value, before.rule, before.look_ahead))
   }
 
-  claim if not @is_map_open { @last_map == old @last_map }
+  claim if not @map_view.is_open { @map_view.last == old @map_view.last }
 
   // Only setting up or bringing back changes the old history, and only those, a flip or an undo
   // change the new one.
@@ -361,12 +345,12 @@ pub fn App.apply(edit self, action: Action) {
 
   claim if action is :bring_back {
     (@gear, @is_close_up, @lens) == (old @gear, old @is_close_up, old @lens)
-      and @is_map_open == old @is_map_open
+      and @map_view.is_open == old @map_view.is_open
       and @round == old @round
   }
 
   @notice = none
-  if @round is none and closes_map(action) { @is_map_open = false }
+  if @round is none and closes_map(action) { @map_view.close() }
 
   match action {
     :run_or_pause => @motion = if @motion is :paused { :running } else { :paused }
@@ -390,7 +374,7 @@ pub fn App.apply(edit self, action: Action) {
     :bring_back => @bring_back()
     :open_or_close_map | :on_map(_) if @round is not none =>
       @notice = "A map would spoil the challenge. Esc goes back to free play."
-    :open_or_close_map => (@is_map_open, @motion) = (not @is_map_open, :paused)
+    :open_or_close_map => @open_or_close_map()
     :on_map(wanted) => @use_map(wanted)
     :new_challenge => @new_challenge()
     :leave_challenge => @leave_challenge()
@@ -399,11 +383,16 @@ pub fn App.apply(edit self, action: Action) {
     :show_help => (@shows_help, @motion) = (true, :paused)
   }
 
-  if @is_map_open { @refresh_map() }
+  @map_view.follow(@sandbox.original)
 }
 
 fn closes_map(action: Action) -> Bool {
   action is :run_or_pause | :rewind_or_pause | :flip | :change_lens
+}
+
+fn App.open_or_close_map(edit self) {
+  if @map_view.is_open { @map_view.close() } else { @map_view.open(@sandbox.original) }
+  @motion = :paused
 }
 
 fn App.use_map(edit self, action: MapAction) {
@@ -414,7 +403,7 @@ fn App.use_map(edit self, action: MapAction) {
 
   none_ranked = "No cell has been worked out yet."
   match action {
-    :change_look_ahead => @look_ahead = (@look_ahead + 1) % look_aheads.size
+    :change_look_ahead => @map_view.change_look_ahead(@sandbox.original)
     :best => @aim_or_say(ranking.best(map), none_ranked)
     :next => @aim_or_say(ranking.next(map, @cursor), none_ranked)
     :slowest_to_heal =>
@@ -426,23 +415,15 @@ fn App.aim_or_say(edit self, found: Cell?, notice: Str) {
   if found is some(cell) { @cursor = cell } else { @notice = notice }
 }
 
-// Begins the map again, unless its cells, rule and look-ahead are still the right ones.
-fn App.refresh_map(edit self) {
-  (history, look_ahead) = (@sandbox.original, look_aheads[@look_ahead])
-  if @last_map is some(map) and map.is_about(history.now.value, history.rule, look_ahead) { return }
-  @last_map = FlipMap.new(history.now, history.rule, look_ahead)
-}
-
 // Call this as often as possible, while the map is on the screen and isn't complete.
 pub fn App.work_on_map(edit self) {
-  claim identical(self, App { ..old self, last_map: @last_map })
+  claim identical(self, App { ..old self, map_view: @map_view })
+  claim @map_view.is_open == old @map_view.is_open
+    and @map_view.look_ahead == old @map_view.look_ahead
   claim if has_current_map(old self) { has_current_map(self) }
-  claim if (old self).map() is none { @last_map == old @last_map }
+  claim if (old self).map() is none { @map_view.last == old @map_view.last }
 
-  if @map() is none { return }
-  edit map = @last_map else return
-  grid = map.start.value
-  map.work(@cursor, map_work_per_slice.ceil_div(grid.width * grid.height))
+  if @round is none { @map_view.work(@cursor) }
 }
 
 // A challenge is only a few generations long, so it runs at half the speed.
@@ -454,8 +435,7 @@ pub fn App.speed(self) -> Int {
 pub fn App.tick(edit self) {
   claim if has_cursor_on_grid(old self) { has_cursor_on_grid(self) }
   claim if has_current_map(old self) { has_current_map(self) }
-  claim @last_map == old @last_map and @is_map_open == old @is_map_open
-  claim @look_ahead == old @look_ahead and @kept == old @kept
+  claim @map_view == old @map_view and @kept == old @kept
   claim is_same_setup(@sandbox, old @sandbox)
   claim if @round is not none { @sandbox == old @sandbox }
   claim @free_play_settings() == (old self).free_play_settings()
