@@ -5,6 +5,7 @@ import ./experiment { Experiment, is_same_setup }
 import ./flip_map { FlipMap }
 import ./grid { Cell, Grid, Percent, Side }
 import ./map_view { MapView }
+import ./playback { Lens, Playback }
 import ./preset { Preset }
 import ./ranking
 import ./round { Round, is_next_hint }
@@ -50,16 +51,11 @@ pub type Setup =
 pub type MapAction = change_look_ahead | best | next | slowest_to_heal
 
 pub type Motion = paused | running | rewinding
-pub type Lens = both | old_only | new_only
 
-// These are in generations per second.
-const speeds = [2, 5, 10, 20, 40]
 const jump_size = 10
 const density_step = 5
 const first_preset = Preset.life
 const max_kept = 20
-
-pub type Gear = Size where it < speeds.size
 
 // What's kept of free play when setting up replaces it.
 type Game { sandbox: Experiment, density: Percent, cursor: Cell }
@@ -77,15 +73,12 @@ pub type App {
   kept: List<Frozen<Game>> = [],
   // Free play's map, which is remembered during a challenge.
   map_view: MapView = MapView.new(),
+  free_playback: Playback = Playback {},
   pub readonly round: Round? = none,
   // The level of the challenge that's being played, or else of the next.
   pub readonly level: Level,
   pub readonly cursor: Cell,
   pub readonly motion: Motion = :paused,
-  gear: Gear = 2,
-  pub readonly lens: Lens = :both,
-  // During a challenge, the gear and the lens that free play was left with.
-  set_aside: (Gear, Lens) = (0, :both),
   pub readonly is_close_up: Bool = false,
   pub shows_help: Bool = false,
   pub readonly density: Percent = first_preset.density,
@@ -108,6 +101,12 @@ pub fn App.experiment(self) -> read Experiment {
   if @round is some(round) { round.attempt.experiment } else { @sandbox }
 }
 
+fn App.playback(self) -> edit Playback {
+  if edit @round is some(round) { round.playback } else { @free_playback }
+}
+
+pub fn App.lens(self) -> Lens { @playback().lens }
+
 // The challenge, if the player is looking at its start.
 pub fn App.aiming_round(self) -> read Round? {
   if @round is some(round) and round.attempt.experiment.generation() == 0 { round } else { none }
@@ -120,7 +119,7 @@ pub fn App.map(self) -> read FlipMap? {
 
 // The map is about the old history, whichever was chosen before it was opened.
 fn App.lens_in_use(self) -> Lens {
-  if @map() is none { @lens } else { :old_only }
+  if @map() is none { @lens() } else { :old_only }
 }
 
 // With both histories showing, this counts the new one.
@@ -158,10 +157,6 @@ spec fn has_current_map(app: App) -> Bool {
     and (not app.map_view.is_open or app.round is not none or app.motion is :paused)
 }
 
-spec fn App.free_play_settings(self) -> (Gear, Lens) {
-  if @round is none { (@gear, @lens) } else { @set_aside }
-}
-
 // Whether this action replaces free play's game with a new one.
 spec fn App.is_replaced_by(self, action: Action) -> Bool {
   @round is none and match action {
@@ -190,9 +185,7 @@ pub fn App.apply(edit self, action: Action) {
   }
 
   // Its speed and its choice of history come back as they were left.
-  claim if old @round is not none or @round is not none {
-    @free_play_settings() == (old self).free_play_settings()
-  }
+  claim if old @round is not none or @round is not none { @free_playback == old @free_playback }
 
   // So does its map.
   claim if (old @round is not none or @round is not none) and has_current_map(old self) {
@@ -201,7 +194,7 @@ pub fn App.apply(edit self, action: Action) {
 
   // Looking at the map changes neither history, nor the flip, nor the generation.
   claim if action is :open_or_close_map | :on_map(_) {
-    @sandbox == old @sandbox and @round == old @round and @lens == old @lens
+    @sandbox == old @sandbox and @round == old @round and @lens() == (old self).lens()
   }
 
   // The last map is only dropped for one of other cells, another rule or another look-ahead.
@@ -277,7 +270,7 @@ pub fn App.apply(edit self, action: Action) {
   claim if action is :hint and @round is not none {
     @experiment().generation() == 0
       and @experiment().change is none
-      and @lens is :both
+      and @lens() is :both
       and @motion is :paused
       and @cursor == old @cursor
   }
@@ -344,7 +337,7 @@ pub fn App.apply(edit self, action: Action) {
   }
 
   claim if action is :bring_back {
-    (@gear, @is_close_up, @lens) == (old @gear, old @is_close_up, old @lens)
+    (@free_playback, @is_close_up) == (old @free_playback, old @is_close_up)
       and @map_view.is_open == old @map_view.is_open
       and @round == old @round
   }
@@ -360,12 +353,12 @@ pub fn App.apply(edit self, action: Action) {
     :jump => @pause_after(jump_size)
     :jump_back => @pause_after(-jump_size)
     :go_back => @go_back()
-    :slower => @gear = max(@gear - 1, 0)
-    :faster => @gear = min(@gear + 1, speeds.size - 1)
+    :slower => @playback().slow_down()
+    :faster => @playback().speed_up()
     :move(right, down) => @aim(@experiment().old_grid().moved(@cursor, right, down))
     :flip => @flip()
     :undo_flip => if edit @round is some(round) { round.undo_flip() } else { @sandbox.undo_flip() }
-    :change_lens => @lens = Lens.all[(Int(@lens) + 1) % Lens.all.size]
+    :change_lens => @playback().change_lens()
     :zoom if @round is not none => @notice = "A challenge is always shown close up."
     :zoom => @is_close_up = not @is_close_up
     :set_up(_) | :bring_back if @round is not none =>
@@ -428,7 +421,7 @@ pub fn App.work_on_map(edit self) {
 
 // A challenge is only a few generations long, so it runs at half the speed.
 pub fn App.speed(self) -> Int {
-  if @round is none { speeds[@gear] } else { speeds[@gear] / 2 }
+  if @round is none { @playback().speed() } else { @playback().speed() / 2 }
 }
 
 // Call this `speed` times a second.
@@ -438,7 +431,7 @@ pub fn App.tick(edit self) {
   claim @map_view == old @map_view and @kept == old @kept
   claim is_same_setup(@sandbox, old @sandbox)
   claim if @round is not none { @sandbox == old @sandbox }
-  claim @free_play_settings() == (old self).free_play_settings()
+  claim @free_playback == old @free_playback
   claim @round?.attempt.challenge == (old @round)?.attempt.challenge
   claim @level == old @level
   claim if old @round is some(before) { @round is some(round) and round.hint == before.hint }
@@ -512,7 +505,7 @@ fn App.flip(edit self) {
 }
 
 fn App.watch(edit self) {
-  @lens = :both
+  @playback().lens = :both
   @motion = :running
 }
 
@@ -580,10 +573,8 @@ fn App.new_challenge(edit self) {
     return
   }
 
-  if @round is none { @set_aside = (@gear, @lens) }
   @level = level
-  @round = Round.new(found)
-  @lens = :both
+  @round = Round.new(found, Playback { gear: @playback().gear })
   @aim(found.puzzle.patch)
 }
 
@@ -591,7 +582,6 @@ fn App.leave_challenge(edit self) {
   if @round is none { return }
   @level = @next_level()
   @round = none
-  (@gear, @lens) = @set_aside
   @aim(@sandbox.change?.cell else @sandbox.old_grid().center())
 }
 
@@ -599,7 +589,7 @@ fn App.hint(edit self) {
   edit round = @round else return
   round.give_hint(edit @rng)
   round.undo_flip()
-  @lens = :both
+  @playback().lens = :both
   @aim(@cursor)
 }
 

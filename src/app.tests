@@ -8,7 +8,7 @@ fn after(actions: [Action]) -> App {
 
 fn App.has_state_of(self, other: App) -> Bool {
   (@sandbox, @round, @level) == (other.sandbox, other.round, other.level)
-    and (@cursor, @motion, @lens) == (other.cursor, other.motion, other.lens)
+    and (@cursor, @motion, @lens()) == (other.cursor, other.motion, other.lens())
 }
 
 test "aiming pauses free play where it is" {
@@ -33,13 +33,13 @@ test "a flip at a challenge's deadline is made at generation 0" {
 
 test "a flip or the answer shows both histories, and runs them" {
   app = after([:new_challenge, :change_lens, each(Action.flip, :answer)])
-  expect app.lens is :both and app.motion is :running
+  expect app.lens() is :both and app.motion is :running
   expect app.experiment().change?.cell == app.cursor
 }
 
 test "a challenge and a hint are shown with both histories, where the marks are" {
-  expect after([:change_lens, :new_challenge]).lens is :both
-  expect after([:new_challenge, :change_lens, :hint]).lens is :both
+  expect after([:change_lens, :new_challenge]).lens() is :both
+  expect after([:new_challenge, :change_lens, :hint]).lens() is :both
 }
 
 test "a solved challenge raises the level once, however often it's solved and however it's left" {

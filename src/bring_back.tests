@@ -99,8 +99,8 @@ fn press_and_follow(edit player: Player, edit kept: List<Snapshot>, key: Str) {
   is_free_play = before.round is none
   if key == backspace and is_free_play and not kept.is_empty() {
     expect snapshot(after) == kept.remove(0) and after.motion is :paused
-    expect (after.speed(), after.is_close_up, after.lens, after.part, after.map() is none)
-      == (before.speed(), before.is_close_up, before.lens, before.part, before.map() is none)
+    expect (after.speed(), after.is_close_up, after.lens(), after.part, after.map() is none)
+      == (before.speed(), before.is_close_up, before.lens(), before.part, before.map() is none)
     kept.push(snapshot(before))
   } else if key == backspace {
     expect after.notice is not none and snapshot(after) == snapshot(before)

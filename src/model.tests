@@ -1,7 +1,7 @@
 // A plain version of the two histories, written from the spec and NOTES.md. It keeps every
 // generation of both histories, and shares no code with the game. screen.tests compares the two.
-import ./app { Lens }
 import ./palette { Look }
+import ./playback { Lens }
 import ./rule { Rule }
 import ./trial { Outcome }
 

@@ -5,6 +5,7 @@ import ./automaton { lives }
 import ./challenge { Challenge, Puzzle, ends_well, has_solution_near }
 import ./grid { Cell }
 import ./light_cone { far_cells_agree, is_within }
+import ./playback { Playback }
 
 // A hint is a square, and this holds the middle of the latest.
 pub type Hint = not_asked | first(middle: Cell) | closer(middle: Cell)
@@ -19,6 +20,7 @@ pub type Round {
   pub readonly saw_answer: Bool = false,
   pub readonly is_won: Bool = false,
   pub readonly hint: Hint = :not_asked,
+  pub playback: Playback,
 }
   claim fits(@hint, @attempt.challenge)
   claim every method { @attempt.challenge == old @attempt.challenge }
@@ -52,11 +54,11 @@ pub spec fn is_next_hint(before: Hint, after: Hint) -> Bool {
   }
 }
 
-pub fn Round.new(take challenge: Challenge) -> Round {
+pub fn Round.new(take challenge: Challenge, playback: Playback = Playback {}) -> Round {
   claim result.attempt.challenge == challenge
   claim not result.is_won and not result.saw_answer and result.hint is :not_asked
 
-  Round { attempt: Attempt.new(challenge) }
+  Round { attempt: Attempt.new(challenge), playback }
 }
 
 pub fn Round.puzzle(self) -> read Puzzle { @attempt.challenge.puzzle }

@@ -1,10 +1,11 @@
 // The panel beside the board.
 import extra/term_ui as ui
 import extra/tui { Run, Style }
-import ./app { App, Lens }
+import ./app { App }
 import ./challenge { Level }
 import ./flip_map { FlipMap }
 import ./palette { Kind, Look, Mark }
+import ./playback { Lens }
 import ./preset { Preset }
 import ./round { Round }
 import ./rule { Part }
@@ -91,8 +92,8 @@ fn rule_line(notation: Str) {
 fn legend(app: App) {
   if app.map() is some(map) { return map_legend(map, app.is_close_up) }
 
-  ui.label("Showing {describe(app.lens)}")
-  if app.lens is not :both { return }
+  ui.label("Showing {describe(app.lens())}")
+  if app.lens() is not :both { return }
   if app.aiming_round() is not none { return aiming_legend() }
   for look in [Look.alive, :only_new, :only_old] { look_row(look) }
   if app.round is not none { patch_row() }

@@ -4,7 +4,7 @@ part of tiles
 // Whether the player is aiming with both histories showing, and the cell is neither under the
 // cursor nor the one that she flipped.
 spec fn is_in_plain_view(app: App, cell: Cell) -> Bool {
-  app.lens is :both
+  app.lens() is :both
     and app.round is some(round)
     and round.attempt.experiment.original.generation == 0
     and round.puzzle().start.value.has(cell)
@@ -39,7 +39,7 @@ pub proof fn tiles_hide_nothing(app: App, round: Round, a: Cell, b: Cell) {
 // At any generation, a cell's characters alone tell which histories it's alive in, and whether it's
 // in the patch. Only the cursor may cover them.
 pub proof fn tiles_show_every_difference(app: App, round: Round, a: Cell, b: Cell) {
-  require app.round == round, app.lens is :both
+  require app.round == round, app.lens() is :both
   require round.puzzle().start.value.has(a), not shows_cursor(app, a)
   require round.puzzle().start.value.has(b), not shows_cursor(app, b)
   claim if close_up_tile(app, a).0 == close_up_tile(app, b).0 {

@@ -73,11 +73,11 @@ fn history_tile(app: App, cell: Cell) -> (Str, Style) {
 
 fn look(app: App, cell: Cell) -> Look {
   // A cell's look tells just which of the histories that are showing it's alive in.
-  claim if app.lens is :both {
+  claim if app.lens() is :both {
     (result is :alive | :only_old) == app.experiment().old_grid().is_alive(cell)
       and (result is :alive | :only_new) == app.experiment().new_grid().is_alive(cell)
   } else {
-    shown = if app.lens is :old_only {
+    shown = if app.lens() is :old_only {
       app.experiment().old_grid()
     } else {
       app.experiment().new_grid()
@@ -88,7 +88,7 @@ fn look(app: App, cell: Cell) -> Look {
 
   experiment = app.experiment()
   (in_old, in_new) = (experiment.old_grid().is_alive(cell), experiment.new_grid().is_alive(cell))
-  match app.lens {
+  match app.lens() {
     :old_only => if in_old { :alive } else { :dead }
     :new_only => if in_new { :alive } else { :dead }
     :both => match (in_old, in_new) {
@@ -108,7 +108,7 @@ fn is_shaded(app: App, cell: Cell) -> Bool {
 }
 
 fn shows_mark(app: App, cell: Cell) -> Bool {
-  app.lens is :both and app.aiming_round() is some(round) and round.is_marked(cell)
+  app.lens() is :both and app.aiming_round() is some(round) and round.is_marked(cell)
 }
 
 // The cell that was flipped shows the flip instead of a mark.
