@@ -24,10 +24,10 @@ test "a key that's held with Alt does nothing, except close the list of keys" {
   var player = Player.new()
   _ = player.press(each("s>f>", "s>f ", "s>m", "s>d", "s>fchf."))
   if opener == "?" { _ = player.press("?x") }  // Listing the keys pauses.
-  (screen, sandbox) = (player.frame().runs(), player.app.sandbox)
+  (screen, sandbox) = (player.frame().runs(), copy player.app.sandbox())
   for key in alt_keys() {
     _ = player.press(opener + key)
-    is_same = player.frame().runs() == screen and player.app.sandbox == sandbox
+    is_same = player.frame().runs() == screen and player.app.sandbox() == sandbox
     expect (key, is_same, player.session.has_quit()) == (key, true, false)
   }
 }

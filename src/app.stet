@@ -57,9 +57,13 @@ const density_step = 5
 const first_preset = Preset.life
 const max_kept = 20
 
-// What's kept of free play when setting up replaces it.
-type Game { sandbox: Experiment, density: Percent, cursor: Cell }
-  where sandbox.original.start.value.has(cursor)
+// What setting up replaces, and bringing back restores.
+pub type Game {
+  pub readonly experiment: Experiment,
+  pub readonly density: Percent,
+  pub readonly cursor: Cell,
+}
+  claim @experiment.original.start.value.has(@cursor)
 
 // Other modules change the game only through `apply`, `tick` and `work_on_map`, so their claims
 // always hold.
@@ -68,7 +72,7 @@ pub type App {
   // The width and height of the next scatter, which are what fits the window.
   pub room: (Side, Side),
   // Free play, which is kept as it is during a challenge.
-  pub readonly sandbox: Experiment,
+  pub readonly game: Game,
   // The games that it replaced, newest first. They're Frozen, since each event copies the App.
   kept: List<Frozen<Game>> = [],
   // Free play's map, which is remembered during a challenge.
@@ -77,11 +81,9 @@ pub type App {
   pub readonly round: Round? = none,
   // The level of the challenge that's being played, or else of the next.
   pub readonly level: Level,
-  pub readonly cursor: Cell,
   pub readonly motion: Motion = :paused,
   pub readonly is_close_up: Bool = false,
   pub shows_help: Bool = false,
-  pub readonly density: Percent = first_preset.density,
   // The part of the rule that the digits change.
   pub readonly part: Part = :birth,
   // Why the last action did nothing.
@@ -89,16 +91,25 @@ pub type App {
 }
 
 pub fn App.new(seed: Int, room: (Side, Side), level: Level = 1) -> App {
-  claim has_cursor_on_grid(result) and has_current_map(result)
+  claim has_current_map(result)
 
   var rng = random.new(seed)
   grid = Grid.scattered(room.0, room.1, first_preset.density, edit rng)
-  App { rng, room, level, cursor: grid.center(), sandbox: Experiment.new(grid, first_preset.rule) }
+  cursor = grid.center()
+  experiment = Experiment.new(grid, first_preset.rule)
+  App { rng, room, level, game: Game { experiment, density: first_preset.density, cursor } }
 }
 
 // The experiment that's on the screen.
 pub fn App.experiment(self) -> read Experiment {
-  if @round is some(round) { round.attempt.experiment } else { @sandbox }
+  if @round is some(round) { round.attempt.experiment } else { @game.experiment }
+}
+
+// Free play's experiment, even during a challenge.
+pub fn App.sandbox(self) -> read Experiment { @game.experiment }
+
+pub fn App.cursor(self) -> Cell {
+  if @round is some(round) { round.cursor } else { @game.cursor }
 }
 
 fn App.playback(self) -> edit Playback {
@@ -133,7 +144,7 @@ pub fn App.population(self) -> Size {
 pub fn App.is_cursor_on_life(self) -> Bool {
   experiment = @experiment()
   grid = if @lens_in_use() is :new_only { experiment.new_grid() } else { experiment.old_grid() }
-  grid.is_alive(@cursor)
+  grid.is_alive(@cursor())
 }
 
 // The level of the next challenge to be started.
@@ -143,17 +154,9 @@ fn App.next_level(self) -> Level {
   if @round is some(round) and round.is_won { @level + 1 } else { @level }
 }
 
-spec fn has_cursor_on_grid(app: App) -> Bool {
-  if app.round is some(round) {
-    round.puzzle().start.value.has(app.cursor)
-  } else {
-    app.sandbox.original.start.value.has(app.cursor)
-  }
-}
-
 // An open map is about the old history's present, and time stands still while it's on the screen.
 spec fn has_current_map(app: App) -> Bool {
-  app.map_view.is_current(app.sandbox.original)
+  app.map_view.is_current(app.game.experiment.original)
     and (not app.map_view.is_open or app.round is not none or app.motion is :paused)
 }
 
@@ -161,27 +164,22 @@ spec fn has_current_map(app: App) -> Bool {
 spec fn App.is_replaced_by(self, action: Action) -> Bool {
   @round is none and match action {
     :set_up(:switch_part) => false
-    :set_up(:draw) => @sandbox.generation() == 0
+    :set_up(:draw) => @game.experiment.generation() == 0
     :set_up(_) => true
     else => false
   }
 }
 
-spec fn App.is_playing(self, game: Game) -> Bool {
-  @sandbox == game.sandbox and @density == game.density and @cursor == game.cursor
-}
-
 pub fn App.apply(edit self, action: Action) {
-  // App.new makes both of these true, and every change keeps them so.
+  // App.new makes this true, and every change keeps it so.
   claim if has_current_map(old self) { has_current_map(self) }
-  claim if has_cursor_on_grid(old self) and has_current_map(old self) { has_cursor_on_grid(self) }
 
   // Free play is kept as it was during a challenge, and on the way in and out.
-  claim if old @round is not none or @round is not none { @sandbox == old @sandbox }
+  claim if old @round is not none or @round is not none { @game.experiment == old @game.experiment }
 
   // So is every setting that a challenge doesn't show.
   claim if old @round is not none or @round is not none {
-    @is_close_up == old @is_close_up and @density == old @density and @part == old @part
+    @is_close_up == old @is_close_up and @game.density == old @game.density and @part == old @part
   }
 
   // Its speed and its choice of history come back as they were left.
@@ -194,7 +192,9 @@ pub fn App.apply(edit self, action: Action) {
 
   // Looking at the map changes neither history, nor the flip, nor the generation.
   claim if action is :open_or_close_map | :on_map(_) {
-    @sandbox == old @sandbox and @round == old @round and @lens() == (old self).lens()
+    @game.experiment == old @game.experiment
+      and @round == old @round
+      and @lens() == (old self).lens()
   }
 
   // The last map is only dropped for one of other cells, another rule or another look-ahead.
@@ -208,18 +208,18 @@ pub fn App.apply(edit self, action: Action) {
   // Only setting up or bringing back changes the old history, and only those, a flip or an undo
   // change the new one.
   claim if not (action is :set_up(_) | :bring_back) {
-    @sandbox.original.start == (old @sandbox).original.start
+    @game.experiment.original.start == (old @game.experiment).original.start
   }
 
   claim if not (action is :set_up(_) | :bring_back | :flip | :undo_flip) {
-    is_same_setup(@sandbox, old @sandbox)
+    is_same_setup(@game.experiment, old @game.experiment)
   }
 
   // The cell that's flipped is the cursor's: now in free play, and at generation 0 in a challenge.
   claim if action is :flip {
     @experiment().change is some(change)
-      and change.cell == old @cursor
-      and change.generation == if @round is none { (old @sandbox).generation() } else { 0 }
+      and change.cell == (old self).cursor()
+      and change.generation == if @round is none { (old @game.experiment).generation() } else { 0 }
   }
 
   claim if action is :undo_flip { @experiment().change is none }
@@ -227,7 +227,8 @@ pub fn App.apply(edit self, action: Action) {
   // Moving the cursor pauses. In a challenge it also goes back to generation 0.
   claim if action is :move(_, _) {
     @motion is :paused
-      and @experiment().generation() == if @round is none { (old @sandbox).generation() } else { 0 }
+      and @experiment().generation()
+        == if @round is none { (old @game.experiment).generation() } else { 0 }
   }
 
   // A challenge is kept until it's left, or replaced by one under the rule of free play.
@@ -237,7 +238,7 @@ pub fn App.apply(edit self, action: Action) {
 
   claim if @round != old @round and action is :new_challenge {
     @round is some(round)
-      and round.puzzle().rule == @sandbox.original.rule
+      and round.puzzle().rule == @game.experiment.original.rule
       and @level == (old self).next_level()
       and round.puzzle().deadline == min(@level + 1, 12)
   }
@@ -272,7 +273,7 @@ pub fn App.apply(edit self, action: Action) {
       and @experiment().change is none
       and @lens() is :both
       and @motion is :paused
-      and @cursor == old @cursor
+      and @cursor() == (old self).cursor()
   }
 
   // A level that was earned is never lost.
@@ -280,7 +281,7 @@ pub fn App.apply(edit self, action: Action) {
 
   // The answer is flipped at the cursor. It works, and is in the square of where to look.
   claim if action is :answer and @round is some(round) {
-    round.shows_a_marked_solution() and @experiment().change?.cell == @cursor
+    round.shows_a_marked_solution() and @experiment().change?.cell == @cursor()
   }
 
   // Once the answer has been asked for, that challenge can't earn a level.
@@ -294,45 +295,47 @@ pub fn App.apply(edit self, action: Action) {
 
   // The rule is the one that was chosen, until a digit, a preset or bringing back changes it.
   claim if not (action is :set_up(:toggle(_) | :next_preset) | :bring_back) {
-    @sandbox.original.rule == (old @sandbox).original.rule
+    @game.experiment.original.rule == (old @game.experiment).original.rule
   }
 
   // Changing a neighbor count runs the same start again from generation 0, with no flip.
   claim if action is :set_up(:toggle(count)) and @round is none {
-    @sandbox.original.start.value == (old @sandbox).original.start.value
-      and @sandbox.original.rule == (old @sandbox).original.rule.toggled(old @part, count)
-      and @sandbox.generation() == 0
-      and @sandbox.change is none
+    @game.experiment.original.start.value == (old @game.experiment).original.start.value
+      and @game.experiment.original.rule
+        == (old @game.experiment).original.rule.toggled(old @part, count)
+      and @game.experiment.generation() == 0
+      and @game.experiment.change is none
   }
 
   // A game that's replaced is kept as the newest, and only the oldest of 20 makes room for it.
   claim if (old self).is_replaced_by(action) {
     @kept.size == min(old @kept.size + 1, 20)
-      and (old self).is_playing(@kept[0].value)
+      and @kept[0].value == old @game
       and every at in 1..@kept.size { @kept[at] == (old @kept)[at - 1] }
   }
 
   // No other action replaces a game or disturbs the kept ones, except bringing one back.
   claim if not (old self).is_replaced_by(action) and action is not :bring_back {
     @kept == old @kept
-      and @sandbox.original.start == (old @sandbox).original.start
-      and @sandbox.original.rule == (old @sandbox).original.rule
+      and @game.experiment.original.start == (old @game.experiment).original.start
+      and @game.experiment.original.rule == (old @game.experiment).original.rule
   }
 
   // That brings back exactly the newest, paused. It loses none: the one it leaves is the oldest.
   spec can_bring_back = old @round is none and old @kept.size > 0
   claim if action is :bring_back and can_bring_back {
-    @is_playing((old @kept)[0].value)
+    @game == (old @kept)[0].value
       and @motion is :paused
       and @kept.size == old @kept.size
-      and (old self).is_playing(@kept[@kept.size - 1].value)
+      and @kept[@kept.size - 1].value == old @game
       and every at in 1..@kept.size { @kept[at - 1] == (old @kept)[at] }
   }
 
   claim if action is :bring_back and not can_bring_back {
     @notice is not none
       and @kept == old @kept
-      and (@sandbox, @density, @cursor) == (old @sandbox, old @density, old @cursor)
+      and @game == old @game
+      and @cursor() == (old self).cursor()
       and @motion == old @motion
   }
 
@@ -355,9 +358,13 @@ pub fn App.apply(edit self, action: Action) {
     :go_back => @go_back()
     :slower => @playback().slow_down()
     :faster => @playback().speed_up()
-    :move(right, down) => @aim(@experiment().old_grid().moved(@cursor, right, down))
+    :move(right, down) => @aim(@experiment().old_grid().moved(@cursor(), right, down))
     :flip => @flip()
-    :undo_flip => if edit @round is some(round) { round.undo_flip() } else { @sandbox.undo_flip() }
+    :undo_flip => if edit @round is some(round) {
+      round.undo_flip()
+    } else {
+      @game.experiment.undo_flip()
+    }
     :change_lens => @playback().change_lens()
     :zoom if @round is not none => @notice = "A challenge is always shown close up."
     :zoom => @is_close_up = not @is_close_up
@@ -376,7 +383,7 @@ pub fn App.apply(edit self, action: Action) {
     :show_help => (@shows_help, @motion) = (true, :paused)
   }
 
-  @map_view.follow(@sandbox.original)
+  @map_view.follow(@game.experiment.original)
 }
 
 fn closes_map(action: Action) -> Bool {
@@ -384,7 +391,7 @@ fn closes_map(action: Action) -> Bool {
 }
 
 fn App.open_or_close_map(edit self) {
-  if @map_view.is_open { @map_view.close() } else { @map_view.open(@sandbox.original) }
+  if @map_view.is_open { @map_view.close() } else { @map_view.open(@game.experiment.original) }
   @motion = :paused
 }
 
@@ -396,16 +403,16 @@ fn App.use_map(edit self, action: MapAction) {
 
   none_ranked = "No cell has been worked out yet."
   match action {
-    :change_look_ahead => @map_view.change_look_ahead(@sandbox.original)
+    :change_look_ahead => @map_view.change_look_ahead(@game.experiment.original)
     :best => @aim_or_say(ranking.best(map), none_ranked)
-    :next => @aim_or_say(ranking.next(map, @cursor), none_ranked)
+    :next => @aim_or_say(ranking.next(map, @cursor()), none_ranked)
     :slowest_to_heal =>
       @aim_or_say(ranking.slowest_to_heal(map), "No flip that heals has been found.")
   }
 }
 
 fn App.aim_or_say(edit self, found: Cell?, notice: Str) {
-  if found is some(cell) { @cursor = cell } else { @notice = notice }
+  if found is some(cell) { @game.cursor = cell } else { @notice = notice }
 }
 
 // Call this as often as possible, while the map is on the screen and isn't complete.
@@ -416,7 +423,7 @@ pub fn App.work_on_map(edit self) {
   claim if has_current_map(old self) { has_current_map(self) }
   claim if (old self).map() is none { @map_view.last == old @map_view.last }
 
-  if @round is none { @map_view.work(@cursor) }
+  if @round is none { @map_view.work(@cursor()) }
 }
 
 // A challenge is only a few generations long, so it runs at half the speed.
@@ -426,11 +433,10 @@ pub fn App.speed(self) -> Int {
 
 // Call this `speed` times a second.
 pub fn App.tick(edit self) {
-  claim if has_cursor_on_grid(old self) { has_cursor_on_grid(self) }
   claim if has_current_map(old self) { has_current_map(self) }
   claim @map_view == old @map_view and @kept == old @kept
-  claim is_same_setup(@sandbox, old @sandbox)
-  claim if @round is not none { @sandbox == old @sandbox }
+  claim is_same_setup(@game.experiment, old @game.experiment)
+  claim if @round is not none { @game.experiment == old @game.experiment }
   claim @free_playback == old @free_playback
   claim @round?.attempt.challenge == (old @round)?.attempt.challenge
   claim @level == old @level
@@ -470,7 +476,7 @@ fn App.travel(edit self, steps: Int) {
     round.go_to(target)
     if round.attempt.is_at_deadline() { @motion = :paused }
   } else {
-    @sandbox.go_to(target)
+    @game.experiment.go_to(target)
   }
 
   if target == 0 { @motion = :paused }
@@ -492,15 +498,20 @@ fn App.go_back(edit self) {
   @pause_after(-steps)
 }
 
-// A challenge's flip is made at generation 0, so that's the grid to aim at.
 fn App.aim(edit self, cell: Cell) {
-  @cursor = cell
+  require @experiment().old_grid().has(cell)
+
+  if edit @round is some(round) { round.aim(cell) } else { @game.cursor = cell }
   @motion = :paused
-  if edit @round is some(round) { round.go_to(0) }
 }
 
 fn App.flip(edit self) {
-  if edit @round is some(round) { round.try_flip(@cursor) } else { @sandbox.flip(@cursor) }
+  if edit @round is some(round) {
+    round.try_flip(round.cursor)
+  } else {
+    @game.experiment.flip(@game.cursor)
+  }
+
   @watch()
 }
 
@@ -510,18 +521,19 @@ fn App.watch(edit self) {
 }
 
 fn App.set_up(edit self, setup: Setup) {
-  current = @sandbox.original.rule
+  current = @game.experiment.original.rule
   match setup {
-    :scatter => @scatter(current, @density)
-    :sparser => @scatter(current, max(@density - density_step, 0))
-    :denser => @scatter(current, min(@density + density_step, 100))
+    :scatter => @scatter(current, @game.density)
+    :sparser => @scatter(current, max(@game.density - density_step, 0))
+    :denser => @scatter(current, min(@game.density + density_step, 100))
     :wipe => {
-      @begin(Grid.empty(@room.0, @room.1), current)
+      @begin(Grid.empty(@room.0, @room.1), current, @game.density)
       @motion = :paused
     }
     :draw => @draw()
     :switch_part => @part = if @part is :birth { :survival } else { :birth }
-    :toggle(count) => @begin(@sandbox.original.start.value, current.toggled(@part, count))
+    :toggle(count) =>
+      @begin(@game.experiment.original.start.value, current.toggled(@part, count), @game.density)
     :next_preset => {
       next = Preset.after(current)
       @scatter(next.rule, next.density)
@@ -530,28 +542,27 @@ fn App.set_up(edit self, setup: Setup) {
 }
 
 fn App.scatter(edit self, rule: Rule, density: Percent) {
-  @begin(Grid.scattered(@room.0, @room.1, density, edit @rng), rule)
-  @density = density  // This comes second, so that the old game is kept with its own.
+  @begin(Grid.scattered(@room.0, @room.1, density, edit @rng), rule, density)
 }
 
 fn App.draw(edit self) {
-  if @sandbox.generation() > 0 {
+  if @game.experiment.generation() > 0 {
     @notice = "Cells are drawn at generation 0. Go back with g, or flip this one with f."
     return
   }
 
-  @begin(@sandbox.old_grid().flipped(@cursor), @sandbox.original.rule)
+  @begin(
+    @game.experiment.old_grid().flipped(@cursor()),
+    @game.experiment.original.rule,
+    @game.density,
+  )
 }
 
-fn App.begin(edit self, take start: Grid, rule: Rule) {
-  @kept.insert(0, @game())
+fn App.begin(edit self, take start: Grid, rule: Rule, density: Percent) {
+  cursor = if start.has(@game.cursor) { @game.cursor } else { start.center() }
+  next = Game { experiment: Experiment.new(start, rule), density, cursor }
+  @kept.insert(0, Frozen.of(replace(edit @game, next)))
   @kept.truncate(max_kept)
-  if not start.has(@cursor) { @cursor = start.center() }
-  @sandbox = Experiment.new(start, rule)
-}
-
-fn App.game(self) -> Frozen<Game> {
-  Frozen.of(Game { sandbox: @sandbox, density: @density, cursor: @cursor })
 }
 
 fn App.bring_back(edit self) {
@@ -561,28 +572,27 @@ fn App.bring_back(edit self) {
   }
 
   newest = @kept.remove(0)
-  @kept.push(@game())
-  (@sandbox, @density, @cursor) = (newest.sandbox, newest.density, newest.cursor)
+  @kept.push(Frozen.of(replace(edit @game, newest.value)))
   @motion = :paused
 }
 
 fn App.new_challenge(edit self) {
   level = @next_level()
-  found = Challenge.make(@sandbox.original.rule, level, edit @rng) else {
+  found = Challenge.make(@game.experiment.original.rule, level, edit @rng) else {
     @notice = "No challenge was found for this rule. Try again, or choose another rule."
     return
   }
 
   @level = level
   @round = Round.new(found, Playback { gear: @playback().gear })
-  @aim(found.puzzle.patch)
+  @motion = :paused
 }
 
 fn App.leave_challenge(edit self) {
   if @round is none { return }
   @level = @next_level()
   @round = none
-  @aim(@sandbox.change?.cell else @sandbox.old_grid().center())
+  @aim(@game.experiment.change?.cell else @game.experiment.old_grid().center())
 }
 
 fn App.hint(edit self) {
@@ -590,11 +600,11 @@ fn App.hint(edit self) {
   round.give_hint(edit @rng)
   round.undo_flip()
   @playback().lens = :both
-  @aim(@cursor)
+  @aim(@cursor())
 }
 
 fn App.answer(edit self) {
   edit round = @round else return
-  @cursor = round.show_answer()
+  round.show_answer()
   @watch()
 }

@@ -7,8 +7,8 @@ fn after(actions: [Action]) -> App {
 }
 
 fn App.has_state_of(self, other: App) -> Bool {
-  (@sandbox, @round, @level) == (other.sandbox, other.round, other.level)
-    and (@cursor, @motion, @lens()) == (other.cursor, other.motion, other.lens())
+  (@sandbox(), @round, @level) == (other.sandbox(), other.round, other.level)
+    and (@cursor(), @motion, @lens()) == (other.cursor(), other.motion, other.lens())
 }
 
 test "aiming pauses free play where it is" {
@@ -34,7 +34,7 @@ test "a flip at a challenge's deadline is made at generation 0" {
 test "a flip or the answer shows both histories, and runs them" {
   app = after([:new_challenge, :change_lens, each(Action.flip, :answer)])
   expect app.lens() is :both and app.motion is :running
-  expect app.experiment().change?.cell == app.cursor
+  expect app.experiment().change?.cell == app.cursor()
 }
 
 test "a challenge and a hint are shown with both histories, where the marks are" {
@@ -44,7 +44,7 @@ test "a challenge and a hint are shown with both histories, where the marks are"
 
 test "a solved challenge raises the level once, however often it's solved and however it's left" {
   var app = after([:new_challenge])
-  app.cursor = (app.round else panic("no challenge")).attempt.challenge.solution
+  app.aim((app.round else panic("no challenge")).attempt.challenge.solution)
   for _ in 0..each(1, 2) {
     for action in [Action.flip, :jump] { app.apply(action) }
   }
@@ -57,9 +57,9 @@ test "a solved challenge raises the level once, however often it's solved and ho
 }
 
 test "leaving a challenge aims at free play's flip, or else at its middle" {
-  expect after([:move(3, 2), :flip, :new_challenge, :leave_challenge]).cursor
+  expect after([:move(3, 2), :flip, :new_challenge, :leave_challenge]).cursor()
     == Cell { x: 13, y: 10 }
-  expect after([:move(3, 2), :new_challenge, :leave_challenge]).cursor == Cell { x: 10, y: 8 }
+  expect after([:move(3, 2), :new_challenge, :leave_challenge]).cursor() == Cell { x: 10, y: 8 }
 }
 
 test "a challenge's keys do nothing in free play" {
@@ -79,23 +79,23 @@ test "if no challenge is found, it says so and changes nothing" {
 test "each way of setting up begins again, with no flip" {
   setup: Setup = each(:scatter, :sparser, :denser, :wipe, :toggle(6), :next_preset)
   app = after([:jump, :flip, :jump, :set_up(setup)])
-  expect app.sandbox.original.furthest == 0 and app.sandbox.change is none
+  expect app.sandbox().original.furthest == 0 and app.sandbox().change is none
 }
 
 test "drawing changes the cursor's cell in the old history, and drops the flip" {
   app = after([:flip, :move(2, 1), :set_up(:draw)])
-  expect app.sandbox.old_grid() == after([]).sandbox.old_grid().flipped(Cell { x: 12, y: 9 })
-  expect app.sandbox.change is none
+  expect app.sandbox().old_grid() == after([]).sandbox().old_grid().flipped(Cell { x: 12, y: 9 })
+  expect app.sandbox().change is none
 }
 
 test "new cells keep the rule that was chosen" {
   setup: Setup = each(:scatter, :sparser, :denser, :wipe, :draw)
   app = after([:set_up(:toggle(1)), :set_up(setup)])
-  expect app.sandbox.original.rule.notation() == "B13/S23"
+  expect app.sandbox().original.rule.notation() == "B13/S23"
 }
 
 test "the density changes by 5" {
-  expect [Setup.sparser, :denser].map(setup => after([:set_up(setup)]).density) == [25, 35]
+  expect [Setup.sparser, :denser].map(setup => after([:set_up(setup)]).game.density) == [25, 35]
 }
 
 test "a wipe and the list of keys both pause" {
@@ -104,20 +104,20 @@ test "a wipe and the list of keys both pause" {
 
 test "an undo in a challenge takes back that flip, and not free play's" {
   app = after([:flip, :new_challenge, :flip, :undo_flip])
-  expect app.experiment().change is none and app.sandbox.change is not none
+  expect app.experiment().change is none and app.sandbox().change is not none
 }
 
 test "a preset scatters at its own density" {
   app = after([Action.set_up(:next_preset); 4])
-  expect app.sandbox.original.rule == Preset.maze.rule and app.density == 5
-  expect 5 <= app.sandbox.old_grid().population() <= 30
+  expect app.sandbox().original.rule == Preset.maze.rule and app.game.density == 5
+  expect 5 <= app.sandbox().old_grid().population() <= 30
 }
 
 test "a cursor that a smaller grid leaves behind goes to its middle" {
   var app = after([:move(9, 0)])
   app.room = (16, 18)
   app.apply(:set_up(each(:scatter, :wipe)))
-  expect app.cursor == Cell { x: 8, y: 9 }
+  expect app.cursor() == Cell { x: 8, y: 9 }
 }
 
 test "the speed has five steps, and a challenge runs at half of it" {

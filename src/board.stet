@@ -41,8 +41,8 @@ fn draw_overview(edit frame: Frame, app: App) {
   }
 
   grid = app.experiment().old_grid()
-  xs = visible(grid.width, frame.columns, app.cursor.x)
-  ys = visible(grid.height, 2 * frame.rows, app.cursor.y)
+  xs = visible(grid.width, frame.columns, app.cursor().x)
+  ys = visible(grid.height, 2 * frame.rows, app.cursor().y)
   for row in 0..ys.size.ceil_div(2) {
     for column, x in xs {
       color = overview_color(app, Cell { x, y: ys[2 * row] })
@@ -61,8 +61,8 @@ fn draw_overview(edit frame: Frame, app: App) {
 fn draw_close_up(edit frame: Frame, app: App) {
   grid = app.experiment().old_grid()
   scale = max(min(frame.columns / (2 * grid.width), frame.rows / grid.height), 1)
-  xs = visible(grid.width, frame.columns / 2, app.cursor.x)
-  for row, y in visible(grid.height, frame.rows, app.cursor.y) {
+  xs = visible(grid.width, frame.columns / 2, app.cursor().x)
+  for row, y in visible(grid.height, frame.rows, app.cursor().y) {
     for column, x in xs {
       (glyph, style) = close_up_tile(app, Cell { x, y })
       for line in 0..scale {

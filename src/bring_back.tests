@@ -89,7 +89,7 @@ test "Ctrl-H brings back a game too, and neither Tab's choice nor the random num
 // cursor.
 type Snapshot = (Experiment, Int, Cell)
 
-fn snapshot(app: App) -> Snapshot { (app.sandbox, app.density, app.cursor) }
+fn snapshot(app: App) -> Snapshot { (app.sandbox(), app.game.density, app.cursor()) }
 
 // Presses one key, and does the same to `kept`, which has the newest game first.
 fn press_and_follow(edit player: Player, edit kept: List<Snapshot>, key: Str) {
@@ -106,13 +106,13 @@ fn press_and_follow(edit player: Player, edit kept: List<Snapshot>, key: Str) {
     expect after.notice is not none and snapshot(after) == snapshot(before)
     expect after.round == before.round and after.motion == before.motion
   } else if is_free_play
-      and ("s[]wp012345678".contains(key) or (key == "d" and before.sandbox.generation() == 0)) {
+      and ("s[]wp012345678".contains(key) or (key == "d" and before.sandbox().generation() == 0)) {
     kept.insert(0, snapshot(before))
     kept.truncate(20)
   } else {
     // No other key may replace the game.
-    expect after.sandbox.original.start == before.sandbox.original.start
-    expect after.sandbox.original.rule == before.sandbox.original.rule
+    expect after.sandbox().original.start == before.sandbox().original.start
+    expect after.sandbox().original.rule == before.sandbox().original.rule
   }
 }
 

@@ -94,9 +94,9 @@ test "a thousand tries show whole, and push no other line off the panel" {
 test "a challenge can't be edited, and leaves free play as it was" {
   var player = Player.new()
   _ = player.press(">f>")
-  before = player.app.sandbox
+  before = copy player.app.sandbox()
   expect player.press("cf>sdw6p").contains("cells and rule are fixed")
-  expect player.press(escape).contains("generation 20 ") and player.app.sandbox == before
+  expect player.press(escape).contains("generation 20 ") and player.app.sandbox() == before
 }
 
 test "Esc brings back free play's speed and choice of history, after one challenge or several" {

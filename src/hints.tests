@@ -25,7 +25,7 @@ test "at every level the marks make a square around a solution, which a hint mak
     2 * puzzle.deadline + 3,
   )
   expect in_reach.has(solution)
-  _ = in_reach.swap_remove(player.app.cursor)  // The cursor covers its mark.
+  _ = in_reach.swap_remove(player.app.cursor())  // The cursor covers its mark.
   expect player.marked() == in_reach
 
   player.aim_at(player.grid().moved(solution, 10, 0))
@@ -129,7 +129,7 @@ test "a second hint drops a missed flip, and stays until the next challenge" {
   expect screen.contains("Cursor 4,12:") and screen.contains("Tries: 1")
 
   // The cursor covers its mark.
-  expect player.marked() == square(4, 12, 3).difference(Set.of([player.app.cursor]))
+  expect player.marked() == square(4, 12, 3).difference(Set.of([player.app.cursor()]))
   expect player.try_flip(Cell { x: 4, y: 12 }).contains("Missed")
   _ = player.press("u{left}")
   expect player.marked() == square(4, 12, 3)
@@ -190,7 +190,7 @@ test "the board tells apart the square, live cells and the patch, in any challen
     puzzle = round.puzzle()
     var meanings = Map<Text, (Bool, Bool, Bool)>()
     for cell, tile in tiles {
-      if cell == player.app.cursor or cell == round.attempt.experiment.change?.cell { continue }
+      if cell == player.app.cursor() or cell == round.attempt.experiment.change?.cell { continue }
       facts = (round.is_marked(cell), puzzle.start.value.is_alive(cell), puzzle.is_in_patch(cell))
       expect meanings.get_or_insert(tile, facts) == facts
     }

@@ -142,7 +142,7 @@ test "without color, a second hint has the same marks as the first" {
 
   var player = Player.new(seed: 40)
   _ = player.press("c")
-  to_top_left = left.repeat(player.app.cursor.x) + up.repeat(player.app.cursor.y)
+  to_top_left = left.repeat(player.app.cursor().x) + up.repeat(player.app.cursor().y)
   screen = screen_after("chh" + to_top_left)
   expect screen.contains("Cursor 0,0:")
   expect close_up(screen, Cell { x: 12, y: 0 }, 4, 4)

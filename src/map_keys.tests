@@ -10,7 +10,7 @@ fn part_way(keys: Str) -> Player {
   var player = Player.new(seed: 3)
   _ = player.press(keys + "m")
   _ = player.wait(25ms)
-  expect player.map().outcome(player.app.cursor) is not none and not player.map().is_complete()
+  expect player.map().outcome(player.app.cursor()) is not none and not player.map().is_complete()
   player
 }
 
@@ -61,7 +61,7 @@ test "aiming, zooming, resizing, an undo and the keys that change no cells leave
   player.session.resize((100, 30))
   _ = player.press("")
   expect player.map() == before
-  expect (player.app.sandbox.change is none) == (keys == "u")
+  expect (player.app.sandbox().change is none) == (keys == "u")
 }
 
 test "a change of generation, cells or rule keeps the map open, with no outcome from before" {
@@ -73,7 +73,7 @@ test "a change of generation, cells or rule keeps the map open, with no outcome 
 
   var player = part_way(setup)
   expect player.press(keys).contains("Flip here: not worked out yet.") and has_no_outcomes(player)
-  expect player.map().is_about(player.grid(), player.app.sandbox.original.rule, 100)
+  expect player.map().is_about(player.grid(), player.app.sandbox().original.rule, 100)
 }
 
 test "l goes through the look-aheads, with no outcome from before" {
@@ -102,7 +102,7 @@ test "with the map closed or in a challenge, its keys give a notice and change n
   (screen, wanted) = (player.press(setup + key), without.press(setup))
   expect footer_line(screen).contains(notice) and above_footer(screen) == above_footer(wanted)
   for keys in [escape, "m"] { expect player.press(keys) == without.press(keys) }
-  expect player.app.sandbox == without.app.sandbox and player.app.map() == without.app.map()
+  expect player.app.sandbox() == without.app.sandbox() and player.app.map() == without.app.map()
 }
 
 test "with nothing worked out, b, n and t give a notice, which stays as the map fills in" {

@@ -113,7 +113,7 @@ test "every character of the close-up can be read, as can the cursor on any cell
   for y in 0..challenge.height {
     for x in 0..challenge.width {
       player.aim_at(Cell { x, y })
-      (glyph, style) = close_up_tile(player.app, player.app.cursor)
+      (glyph, style) = close_up_tile(player.app, player.app.cursor())
       expect glyph == "[]"
       tiles.push(("[]", style))
     }

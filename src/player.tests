@@ -44,12 +44,12 @@ pub fn Player.drawing(grid: Grid, chosen: Rule) -> Player {
   }
 
   player.aim_at(Cell { x: 0, y: 0 })
-  expect player.grid() == grid and player.app.sandbox.original.rule == chosen
+  expect player.grid() == grid and player.app.sandbox().original.rule == chosen
   player
 }
 
 pub fn Player.aim_at(edit self, cell: Cell) {
-  @app.apply(:move(i8(cell.x - @app.cursor.x), i8(cell.y - @app.cursor.y)))
+  @app.apply(:move(i8(cell.x - @app.cursor().x), i8(cell.y - @app.cursor().y)))
 }
 
 pub fn Player.frame(edit self) -> Frame {
@@ -86,8 +86,8 @@ pub fn Player.challenge(self) -> Challenge {
 
 // Moves the cursor to the cell with the arrows, flips it, and waits for the result.
 pub fn Player.try_flip(edit self, cell: Cell) -> Text {
-  across = (cell.x - @app.cursor.x).floor_mod(challenge.width)
-  upward = (@app.cursor.y - cell.y).floor_mod(challenge.height)
+  across = (cell.x - @app.cursor().x).floor_mod(challenge.width)
+  upward = (@app.cursor().y - cell.y).floor_mod(challenge.height)
   _ = @press(right.repeat(across) + up.repeat(upward) + "f")
   @wait(1s)
 }

@@ -20,8 +20,10 @@ pub type Round {
   pub readonly saw_answer: Bool = false,
   pub readonly is_won: Bool = false,
   pub readonly hint: Hint = :not_asked,
+  pub readonly cursor: Cell,
   pub playback: Playback,
 }
+  claim @attempt.challenge.puzzle.start.value.has(@cursor)
   claim fits(@hint, @attempt.challenge)
   claim every method { @attempt.challenge == old @attempt.challenge }
   // A win is never taken back, and is only given for a solve before the answer was shown.
@@ -58,7 +60,8 @@ pub fn Round.new(take challenge: Challenge, playback: Playback = Playback {}) ->
   claim result.attempt.challenge == challenge
   claim not result.is_won and not result.saw_answer and result.hint is :not_asked
 
-  Round { attempt: Attempt.new(challenge), playback }
+  cursor = challenge.puzzle.patch
+  Round { attempt: Attempt.new(challenge), cursor, playback }
 }
 
 pub fn Round.puzzle(self) -> read Puzzle { @attempt.challenge.puzzle }
@@ -68,6 +71,14 @@ pub fn Round.go_to(edit self, generation: Size) {
 
   @attempt.go_to(generation)
   if @attempt.is_solved() and not @saw_answer { @is_won = true }
+}
+
+// The flip is made at generation 0, so that's the grid to aim at.
+pub fn Round.aim(edit self, cell: Cell) {
+  require @puzzle().start.value.has(cell)
+
+  @cursor = cell
+  @go_to(0)
 }
 
 pub fn Round.try_flip(edit self, cell: Cell) {
@@ -126,17 +137,16 @@ pub spec fn Round.shows_a_marked_solution(self) -> Bool {
     and ends_well(puzzle, puzzle.start.value.flipped(change.cell))
 }
 
-// Flips the answer, and returns it.
-pub fn Round.show_answer(edit self) -> ignorable Cell {
+// Moves the cursor to the answer, and flips it.
+pub fn Round.show_answer(edit self) {
   claim @saw_answer
 
   // The answer works, and is in the square of where to look.
   claim @shows_a_marked_solution()
 
-  answer = @answer()
+  @cursor = @answer()
   @saw_answer = true
-  @attempt.flip(answer)
-  answer
+  @attempt.flip(@cursor)
 }
 
 fn Round.answer(self) -> Cell {

@@ -88,7 +88,8 @@ test "wherever the first hint is, the second holds the answer, and is its middle
 
     // `square` lists its cells in the grid's reading order.
     first_that_works = second.keys().first_where(cell => round.is_solved_by(cell))
-    expect round.show_answer()
+    round.show_answer()
+    expect round.cursor
       == if second.has(found.solution) { found.solution } else { first_that_works }
   }
 }

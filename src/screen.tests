@@ -144,8 +144,8 @@ fn expect_words(frame: Frame, model: Model) {
 
 // Makes the moves in both, and returns the statuses that were seen. A narrow window cuts words off.
 fn play(edit player: Player, moves: [Move]) -> Set<Text> {
-  (grid, cursor) = (player.grid(), player.app.cursor)
-  chosen = player.app.sandbox.original.rule
+  (grid, cursor) = (player.grid(), player.app.cursor())
+  chosen = player.app.sandbox().original.rule
   var model = Model { rule: chosen, olds: [grid.rows], x: cursor.x, y: cursor.y }
   var statuses = Set<Text>()
   expect_board(player.frame(), model)
@@ -326,7 +326,7 @@ test "a history that's showing alone looks just like a game that began with its 
   grid = if is_new { experiment.new_grid() } else { experiment.old_grid() }
 
   var alone = Player.drawing(grid, experiment.original.rule)
-  alone.aim_at(player.app.cursor)
+  alone.aim_at(player.app.cursor())
   _ = alone.press(view_keys)
   expect portrait(player.frame()) == portrait(alone.frame())
 }

@@ -50,7 +50,7 @@ fn setup(app: App) {
   }
 
   ui.label("Tab 0-8 edit  p presets", style: muted)
-  ui.label("Scatter: {app.density}% alive", style: Style { bold: true })
+  ui.label("Scatter: {app.game.density}% alive", style: Style { bold: true })
   ui.label("s again  [ ] density", style: muted)
 }
 
@@ -154,5 +154,5 @@ fn caption(text: Str) -> Run { Run { text: " {text}", style: muted } }
 
 fn cursor(app: App) {
   state = if app.is_cursor_on_life() { "alive" } else { "empty" }
-  ui.label("Cursor {app.cursor.x},{app.cursor.y}: {state}")
+  ui.label("Cursor {app.cursor().x},{app.cursor().y}: {state}")
 }

@@ -13,10 +13,10 @@ pub fn show(app: App) {
     progress(round)
   } else if app.map() is some(map) {
     ui.label(
-      "Flip here: {forecast(map.outcome(app.cursor), app.sandbox.generation(), map.look_ahead)}."
+      "Flip here: {forecast(map.outcome(app.cursor()), app.sandbox().generation(), map.look_ahead)}."
     )
   } else {
-    outcome(app.sandbox)
+    outcome(app.sandbox())
   }
 }
 

@@ -8,7 +8,7 @@ spec fn is_in_plain_view(app: App, cell: Cell) -> Bool {
     and app.round is some(round)
     and round.attempt.experiment.original.generation == 0
     and round.puzzle().start.value.has(cell)
-    and cell != app.cursor
+    and cell != app.cursor()
     and round.attempt.experiment.change?.cell != cell
 }
 
@@ -64,11 +64,11 @@ pub proof fn marks_show_the_square(app: App, round: Round, cell: Cell, mark: Mar
 // On the map, a cell's characters alone tell its kind and whether it's alive in the old history.
 // Only the cursor may cover them.
 pub proof fn map_tiles_hide_nothing(app: App, map: FlipMap, a: Cell, b: Cell) {
-  require app.map() == map, a != app.cursor, b != app.cursor
+  require app.map() == map, a != app.cursor(), b != app.cursor()
   require map.start.value.has(a), map.start.value.has(b)
-  require app.sandbox.old_grid().has(a), app.sandbox.old_grid().has(b)
+  require app.sandbox().old_grid().has(a), app.sandbox().old_grid().has(b)
   claim if close_up_tile(app, a).0 == close_up_tile(app, b).0 {
     kind_of(map.outcome(a)) == kind_of(map.outcome(b))
-      and app.sandbox.old_grid().is_alive(a) == app.sandbox.old_grid().is_alive(b)
+      and app.sandbox().old_grid().is_alive(a) == app.sandbox().old_grid().is_alive(b)
   }
 }

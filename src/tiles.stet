@@ -10,8 +10,8 @@ import ./round { Round }
 import ./trial { Outcome }
 
 pub fn overview_color(app: App, cell: Cell) -> Color {
-  claim if cell != app.cursor and app.map() is none { result == look(app, cell).color }
-  claim if cell != app.cursor and app.map() is some(map) {
+  claim if cell != app.cursor() and app.map() is none { result == look(app, cell).color }
+  claim if cell != app.cursor() and app.map() is some(map) {
     result == kind_of(map.outcome(cell)).color
   }
 
@@ -46,7 +46,7 @@ fn cursor_style(app: App, cell: Cell) -> Style {
 // The cursor is hidden while time moves and after a challenge's start, since it would cover the
 // cell that was flipped.
 fn shows_cursor(app: App, cell: Cell) -> Bool {
-  cell == app.cursor
+  cell == app.cursor()
     and app.motion is :paused
     and (app.round is none or app.aiming_round() is not none)
 }

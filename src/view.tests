@@ -65,6 +65,6 @@ test "no keys leave the cursor off the grid, as time passes and the window chang
     if index == all_keys.size + 1 { player.session.resize((Int(choice) / 2, Int(choice) / 8)) }
     _ = player.press(if index < all_keys.size { all_keys[index..index + 1] } else { up.repeat(20) })
     _ = player.wait(50ms)
-    expect player.grid().has(player.app.cursor)
+    expect player.grid().has(player.app.cursor())
   }
 }
