@@ -3,13 +3,11 @@ import random { Rng }
 import ./challenge { Challenge, Level }
 import ./experiment { Experiment, is_same_setup }
 import ./flip_map { FlipMap }
-import ./grid { Cell, Grid, Percent, Side }
-import ./map_view { MapView }
+import ./free_play { FreePlay, Room, Setup }
+import ./grid { Cell }
 import ./playback { Lens, Playback }
-import ./preset { Preset }
 import ./ranking
 import ./round { Round, is_next_hint }
-import ./rule { Neighbors, Part, Rule }
 
 pub type Action =
   | run_or_pause
@@ -36,84 +34,52 @@ pub type Action =
   | answer
   | show_help
 
-// These choose the start and the rule of free play. A new choice begins a new history.
-pub type Setup =
-  | scatter
-  | sparser
-  | denser
-  | wipe
-  | draw
-  | switch_part
-  | toggle(Neighbors)
-  | next_preset
-
 // These need the map to be open.
 pub type MapAction = change_look_ahead | best | next | slowest_to_heal
 
 pub type Motion = paused | running | rewinding
 
 const jump_size = 10
-const density_step = 5
-const first_preset = Preset.life
-const max_kept = 20
-
-// What setting up replaces, and bringing back restores.
-pub type Game {
-  pub readonly experiment: Experiment,
-  pub readonly density: Percent,
-  pub readonly cursor: Cell,
-}
-  claim @experiment.original.start.value.has(@cursor)
 
 // Other modules change the game only through `apply`, `tick` and `work_on_map`, so their claims
 // always hold.
 pub type App {
   rng: Rng,
   // The width and height of the next scatter, which are what fits the window.
-  pub room: (Side, Side),
-  // Free play, which is kept as it is during a challenge.
-  pub readonly game: Game,
-  // The games that it replaced, newest first. They're Frozen, since each event copies the App.
-  kept: List<Frozen<Game>> = [],
-  // Free play's map, which is remembered during a challenge.
-  map_view: MapView = MapView.new(),
-  free_playback: Playback = Playback {},
+  pub room: Room,
+  pub readonly free_play: FreePlay,
+  // The challenge that's being played. It has its own cursor and playback.
   pub readonly round: Round? = none,
   // The level of the challenge that's being played, or else of the next.
   pub readonly level: Level,
   pub readonly motion: Motion = :paused,
-  pub readonly is_close_up: Bool = false,
   pub shows_help: Bool = false,
-  // The part of the rule that the digits change.
-  pub readonly part: Part = :birth,
   // Why the last action did nothing.
   pub readonly notice: Text? = none,
 }
 
-pub fn App.new(seed: Int, room: (Side, Side), level: Level = 1) -> App {
-  claim has_current_map(result)
+pub fn App.new(seed: Int, room: Room, level: Level = 1) -> App {
+  claim pauses_for_map(result)
 
   var rng = random.new(seed)
-  grid = Grid.scattered(room.0, room.1, first_preset.density, edit rng)
-  cursor = grid.center()
-  experiment = Experiment.new(grid, first_preset.rule)
-  App { rng, room, level, game: Game { experiment, density: first_preset.density, cursor } }
+  free_play = FreePlay.new(room, edit rng)
+  App { rng, room, free_play, level }
 }
 
 // The experiment that's on the screen.
 pub fn App.experiment(self) -> read Experiment {
-  if @round is some(round) { round.attempt.experiment } else { @game.experiment }
+  if @round is some(round) { round.attempt.experiment } else { @free_play.game.experiment }
 }
 
 // Free play's experiment, even during a challenge.
-pub fn App.sandbox(self) -> read Experiment { @game.experiment }
+pub fn App.sandbox(self) -> read Experiment { @free_play.game.experiment }
 
 pub fn App.cursor(self) -> Cell {
-  if @round is some(round) { round.cursor } else { @game.cursor }
+  if @round is some(round) { round.cursor } else { @free_play.game.cursor }
 }
 
 fn App.playback(self) -> edit Playback {
-  if edit @round is some(round) { round.playback } else { @free_playback }
+  if edit @round is some(round) { round.playback } else { @free_play.playback }
 }
 
 pub fn App.lens(self) -> Lens { @playback().lens }
@@ -125,7 +91,7 @@ pub fn App.aiming_round(self) -> read Round? {
 
 // The map, if it's on the screen.
 pub fn App.map(self) -> read FlipMap? {
-  if @round is none { @map_view.shown() } else { none }
+  if @round is none { @free_play.map_view.shown() } else { none }
 }
 
 // The map is about the old history, whichever was chosen before it was opened.
@@ -154,17 +120,14 @@ fn App.next_level(self) -> Level {
   if @round is some(round) and round.is_won { @level + 1 } else { @level }
 }
 
-// An open map is about the old history's present, and time stands still while it's on the screen.
-spec fn has_current_map(app: App) -> Bool {
-  app.map_view.is_current(app.game.experiment.original)
-    and (not app.map_view.is_open or app.round is not none or app.motion is :paused)
-}
+// Time stands still while the map is on the screen.
+spec fn pauses_for_map(app: App) -> Bool { app.map() is none or app.motion is :paused }
 
 // Whether this action replaces free play's game with a new one.
 spec fn App.is_replaced_by(self, action: Action) -> Bool {
   @round is none and match action {
     :set_up(:switch_part) => false
-    :set_up(:draw) => @game.experiment.generation() == 0
+    :set_up(:draw) => @sandbox().generation() == 0
     :set_up(_) => true
     else => false
   }
@@ -172,54 +135,58 @@ spec fn App.is_replaced_by(self, action: Action) -> Bool {
 
 pub fn App.apply(edit self, action: Action) {
   // App.new makes this true, and every change keeps it so.
-  claim if has_current_map(old self) { has_current_map(self) }
+  claim if pauses_for_map(old self) { pauses_for_map(self) }
 
   // Free play is kept as it was during a challenge, and on the way in and out.
-  claim if old @round is not none or @round is not none { @game.experiment == old @game.experiment }
+  claim if old @round is not none or @round is not none { @sandbox() == (old self).sandbox() }
 
   // So is every setting that a challenge doesn't show.
   claim if old @round is not none or @round is not none {
-    @is_close_up == old @is_close_up and @game.density == old @game.density and @part == old @part
+    @free_play.is_close_up == old @free_play.is_close_up
+      and @free_play.game.density == old @free_play.game.density
+      and @free_play.part == old @free_play.part
   }
 
   // Its speed and its choice of history come back as they were left.
-  claim if old @round is not none or @round is not none { @free_playback == old @free_playback }
+  claim if old @round is not none or @round is not none {
+    @free_play.playback == old @free_play.playback
+  }
 
   // So does its map.
-  claim if (old @round is not none or @round is not none) and has_current_map(old self) {
-    @map_view == old @map_view
+  claim if (old @round is not none or @round is not none) and pauses_for_map(old self) {
+    @free_play.map_view == old @free_play.map_view
   }
 
   // Looking at the map changes neither history, nor the flip, nor the generation.
   claim if action is :open_or_close_map | :on_map(_) {
-    @game.experiment == old @game.experiment
-      and @round == old @round
-      and @lens() == (old self).lens()
+    @sandbox() == (old self).sandbox() and @round == old @round and @lens() == (old self).lens()
   }
 
   // The last map is only dropped for one of other cells, another rule or another look-ahead.
-  claim if old @map_view.last is some(before) {
-    @map_view.last is some(map)
+  claim if old @free_play.map_view.last is some(before) {
+    @free_play.map_view.last is some(map)
       and (map == before or not map.is_about(before.start.value, before.rule, before.look_ahead))
   }
 
-  claim if not @map_view.is_open { @map_view.last == old @map_view.last }
+  claim if not @free_play.map_view.is_open {
+    @free_play.map_view.last == old @free_play.map_view.last
+  }
 
   // Only setting up or bringing back changes the old history, and only those, a flip or an undo
   // change the new one.
   claim if not (action is :set_up(_) | :bring_back) {
-    @game.experiment.original.start == (old @game.experiment).original.start
+    @sandbox().original.start == (old self).sandbox().original.start
   }
 
   claim if not (action is :set_up(_) | :bring_back | :flip | :undo_flip) {
-    is_same_setup(@game.experiment, old @game.experiment)
+    is_same_setup(@sandbox(), (old self).sandbox())
   }
 
   // The cell that's flipped is the cursor's: now in free play, and at generation 0 in a challenge.
   claim if action is :flip {
     @experiment().change is some(change)
       and change.cell == (old self).cursor()
-      and change.generation == if @round is none { (old @game.experiment).generation() } else { 0 }
+      and change.generation == if @round is none { (old self).sandbox().generation() } else { 0 }
   }
 
   claim if action is :undo_flip { @experiment().change is none }
@@ -228,7 +195,7 @@ pub fn App.apply(edit self, action: Action) {
   claim if action is :move(_, _) {
     @motion is :paused
       and @experiment().generation()
-        == if @round is none { (old @game.experiment).generation() } else { 0 }
+        == if @round is none { (old self).sandbox().generation() } else { 0 }
   }
 
   // A challenge is kept until it's left, or replaced by one under the rule of free play.
@@ -238,7 +205,7 @@ pub fn App.apply(edit self, action: Action) {
 
   claim if @round != old @round and action is :new_challenge {
     @round is some(round)
-      and round.puzzle().rule == @game.experiment.original.rule
+      and round.puzzle().rule == @sandbox().original.rule
       and @level == (old self).next_level()
       and round.puzzle().deadline == min(@level + 1, 12)
   }
@@ -295,58 +262,63 @@ pub fn App.apply(edit self, action: Action) {
 
   // The rule is the one that was chosen, until a digit, a preset or bringing back changes it.
   claim if not (action is :set_up(:toggle(_) | :next_preset) | :bring_back) {
-    @game.experiment.original.rule == (old @game.experiment).original.rule
+    @sandbox().original.rule == (old self).sandbox().original.rule
   }
 
   // Changing a neighbor count runs the same start again from generation 0, with no flip.
   claim if action is :set_up(:toggle(count)) and @round is none {
-    @game.experiment.original.start.value == (old @game.experiment).original.start.value
-      and @game.experiment.original.rule
-        == (old @game.experiment).original.rule.toggled(old @part, count)
-      and @game.experiment.generation() == 0
-      and @game.experiment.change is none
+    @sandbox().original.start.value == (old self).sandbox().original.start.value
+      and @sandbox().original.rule
+        == (old self).sandbox().original.rule.toggled(old @free_play.part, count)
+      and @sandbox().generation() == 0
+      and @sandbox().change is none
   }
 
   // A game that's replaced is kept as the newest, and only the oldest of 20 makes room for it.
   claim if (old self).is_replaced_by(action) {
-    @kept.size == min(old @kept.size + 1, 20)
-      and @kept[0].value == old @game
-      and every at in 1..@kept.size { @kept[at] == (old @kept)[at - 1] }
+    @free_play.kept.size == min(old @free_play.kept.size + 1, 20)
+      and @free_play.kept[0].value == old @free_play.game
+      and every at in 1..@free_play.kept.size {
+        @free_play.kept[at] == (old @free_play.kept)[at - 1]
+      }
   }
 
   // No other action replaces a game or disturbs the kept ones, except bringing one back.
   claim if not (old self).is_replaced_by(action) and action is not :bring_back {
-    @kept == old @kept
-      and @game.experiment.original.start == (old @game.experiment).original.start
-      and @game.experiment.original.rule == (old @game.experiment).original.rule
+    @free_play.kept == old @free_play.kept
+      and @sandbox().original.start == (old self).sandbox().original.start
+      and @sandbox().original.rule == (old self).sandbox().original.rule
   }
 
   // That brings back exactly the newest, paused. It loses none: the one it leaves is the oldest.
-  spec can_bring_back = old @round is none and old @kept.size > 0
+  spec can_bring_back = old @round is none and old @free_play.kept.size > 0
   claim if action is :bring_back and can_bring_back {
-    @game == (old @kept)[0].value
+    @free_play.game == (old @free_play.kept)[0].value
       and @motion is :paused
-      and @kept.size == old @kept.size
-      and @kept[@kept.size - 1].value == old @game
-      and every at in 1..@kept.size { @kept[at - 1] == (old @kept)[at] }
+      and @free_play.kept.size == old @free_play.kept.size
+      and @free_play.kept[@free_play.kept.size - 1].value == old @free_play.game
+      and every at in 1..@free_play.kept.size {
+        @free_play.kept[at - 1] == (old @free_play.kept)[at]
+      }
   }
 
   claim if action is :bring_back and not can_bring_back {
     @notice is not none
-      and @kept == old @kept
-      and @game == old @game
+      and @free_play.kept == old @free_play.kept
+      and @free_play.game == old @free_play.game
       and @cursor() == (old self).cursor()
       and @motion == old @motion
   }
 
   claim if action is :bring_back {
-    (@free_playback, @is_close_up) == (old @free_playback, old @is_close_up)
-      and @map_view.is_open == old @map_view.is_open
+    (@free_play.playback, @free_play.is_close_up)
+        == (old @free_play.playback, old @free_play.is_close_up)
+      and @free_play.map_view.is_open == old @free_play.map_view.is_open
       and @round == old @round
   }
 
   @notice = none
-  if @round is none and closes_map(action) { @map_view.close() }
+  if @round is none and closes_map(action) { @free_play.close_map() }
 
   match action {
     :run_or_pause => @motion = if @motion is :paused { :running } else { :paused }
@@ -363,11 +335,11 @@ pub fn App.apply(edit self, action: Action) {
     :undo_flip => if edit @round is some(round) {
       round.undo_flip()
     } else {
-      @game.experiment.undo_flip()
+      @free_play.undo_flip()
     }
     :change_lens => @playback().change_lens()
     :zoom if @round is not none => @notice = "A challenge is always shown close up."
-    :zoom => @is_close_up = not @is_close_up
+    :zoom => @free_play.is_close_up = not @free_play.is_close_up
     :set_up(_) | :bring_back if @round is not none =>
       @notice = "A challenge's cells and rule are fixed. Esc goes back to free play."
     :set_up(setup) => @set_up(setup)
@@ -382,8 +354,6 @@ pub fn App.apply(edit self, action: Action) {
     :answer => @answer()
     :show_help => (@shows_help, @motion) = (true, :paused)
   }
-
-  @map_view.follow(@game.experiment.original)
 }
 
 fn closes_map(action: Action) -> Bool {
@@ -391,7 +361,7 @@ fn closes_map(action: Action) -> Bool {
 }
 
 fn App.open_or_close_map(edit self) {
-  if @map_view.is_open { @map_view.close() } else { @map_view.open(@game.experiment.original) }
+  if @free_play.map_view.is_open { @free_play.close_map() } else { @free_play.open_map() }
   @motion = :paused
 }
 
@@ -403,7 +373,7 @@ fn App.use_map(edit self, action: MapAction) {
 
   none_ranked = "No cell has been worked out yet."
   match action {
-    :change_look_ahead => @map_view.change_look_ahead(@game.experiment.original)
+    :change_look_ahead => @free_play.change_look_ahead()
     :best => @aim_or_say(ranking.best(map), none_ranked)
     :next => @aim_or_say(ranking.next(map, @cursor()), none_ranked)
     :slowest_to_heal =>
@@ -412,18 +382,17 @@ fn App.use_map(edit self, action: MapAction) {
 }
 
 fn App.aim_or_say(edit self, found: Cell?, notice: Str) {
-  if found is some(cell) { @game.cursor = cell } else { @notice = notice }
+  if found is some(cell) { @free_play.aim(cell) } else { @notice = notice }
 }
 
 // Call this as often as possible, while the map is on the screen and isn't complete.
 pub fn App.work_on_map(edit self) {
-  claim identical(self, App { ..old self, map_view: @map_view })
-  claim @map_view.is_open == old @map_view.is_open
-    and @map_view.look_ahead == old @map_view.look_ahead
-  claim if has_current_map(old self) { has_current_map(self) }
-  claim if (old self).map() is none { @map_view.last == old @map_view.last }
+  claim identical(self, App { ..old self, free_play: @free_play })
+  claim @free_play.is_same_but_for_last_map(old @free_play)
+  claim if pauses_for_map(old self) { pauses_for_map(self) }
+  claim if (old self).map() is none { @free_play.map_view.last == old @free_play.map_view.last }
 
-  if @round is none { @map_view.work(@cursor()) }
+  if @round is none { @free_play.work_on_map() }
 }
 
 // A challenge is only a few generations long, so it runs at half the speed.
@@ -433,11 +402,11 @@ pub fn App.speed(self) -> Int {
 
 // Call this `speed` times a second.
 pub fn App.tick(edit self) {
-  claim if has_current_map(old self) { has_current_map(self) }
-  claim @map_view == old @map_view and @kept == old @kept
-  claim is_same_setup(@game.experiment, old @game.experiment)
-  claim if @round is not none { @game.experiment == old @game.experiment }
-  claim @free_playback == old @free_playback
+  claim if pauses_for_map(old self) { pauses_for_map(self) }
+  claim @free_play.map_view == old @free_play.map_view and @free_play.kept == old @free_play.kept
+  claim is_same_setup(@sandbox(), (old self).sandbox())
+  claim if @round is not none { @sandbox() == (old self).sandbox() }
+  claim @free_play.playback == old @free_play.playback
   claim @round?.attempt.challenge == (old @round)?.attempt.challenge
   claim @level == old @level
   claim if old @round is some(before) { @round is some(round) and round.hint == before.hint }
@@ -476,7 +445,7 @@ fn App.travel(edit self, steps: Int) {
     round.go_to(target)
     if round.attempt.is_at_deadline() { @motion = :paused }
   } else {
-    @game.experiment.go_to(target)
+    @free_play.go_to(target)
   }
 
   if target == 0 { @motion = :paused }
@@ -501,16 +470,12 @@ fn App.go_back(edit self) {
 fn App.aim(edit self, cell: Cell) {
   require @experiment().old_grid().has(cell)
 
-  if edit @round is some(round) { round.aim(cell) } else { @game.cursor = cell }
+  if edit @round is some(round) { round.aim(cell) } else { @free_play.aim(cell) }
   @motion = :paused
 }
 
 fn App.flip(edit self) {
-  if edit @round is some(round) {
-    round.try_flip(round.cursor)
-  } else {
-    @game.experiment.flip(@game.cursor)
-  }
+  if edit @round is some(round) { round.try_flip(round.cursor) } else { @free_play.flip() }
 
   @watch()
 }
@@ -521,64 +486,28 @@ fn App.watch(edit self) {
 }
 
 fn App.set_up(edit self, setup: Setup) {
-  current = @game.experiment.original.rule
-  match setup {
-    :scatter => @scatter(current, @game.density)
-    :sparser => @scatter(current, max(@game.density - density_step, 0))
-    :denser => @scatter(current, min(@game.density + density_step, 100))
-    :wipe => {
-      @begin(Grid.empty(@room.0, @room.1), current, @game.density)
-      @motion = :paused
-    }
-    :draw => @draw()
-    :switch_part => @part = if @part is :birth { :survival } else { :birth }
-    :toggle(count) =>
-      @begin(@game.experiment.original.start.value, current.toggled(@part, count), @game.density)
-    :next_preset => {
-      next = Preset.after(current)
-      @scatter(next.rule, next.density)
-    }
-  }
-}
-
-fn App.scatter(edit self, rule: Rule, density: Percent) {
-  @begin(Grid.scattered(@room.0, @room.1, density, edit @rng), rule, density)
-}
-
-fn App.draw(edit self) {
-  if @game.experiment.generation() > 0 {
+  if setup is :draw and not @free_play.can_draw() {
     @notice = "Cells are drawn at generation 0. Go back with g, or flip this one with f."
     return
   }
 
-  @begin(
-    @game.experiment.old_grid().flipped(@cursor()),
-    @game.experiment.original.rule,
-    @game.density,
-  )
-}
-
-fn App.begin(edit self, take start: Grid, rule: Rule, density: Percent) {
-  cursor = if start.has(@game.cursor) { @game.cursor } else { start.center() }
-  next = Game { experiment: Experiment.new(start, rule), density, cursor }
-  @kept.insert(0, Frozen.of(replace(edit @game, next)))
-  @kept.truncate(max_kept)
+  @free_play.set_up(setup, @room, edit @rng)
+  if setup is :wipe { @motion = :paused }
 }
 
 fn App.bring_back(edit self) {
-  if @kept.is_empty() {
+  if @free_play.kept.is_empty() {
     @notice = "No game has been replaced, so there's none to bring back."
     return
   }
 
-  newest = @kept.remove(0)
-  @kept.push(Frozen.of(replace(edit @game, newest.value)))
+  @free_play.bring_back()
   @motion = :paused
 }
 
 fn App.new_challenge(edit self) {
   level = @next_level()
-  found = Challenge.make(@game.experiment.original.rule, level, edit @rng) else {
+  found = Challenge.make(@sandbox().original.rule, level, edit @rng) else {
     @notice = "No challenge was found for this rule. Try again, or choose another rule."
     return
   }
@@ -592,7 +521,7 @@ fn App.leave_challenge(edit self) {
   if @round is none { return }
   @level = @next_level()
   @round = none
-  @aim(@game.experiment.change?.cell else @game.experiment.old_grid().center())
+  @aim(@sandbox().change?.cell else @sandbox().old_grid().center())
 }
 
 fn App.hint(edit self) {

@@ -1,3 +1,5 @@
+import ./preset { Preset }
+
 fn App.generation(self) -> Size { @experiment().generation() }
 
 fn after(actions: [Action]) -> App {
@@ -95,7 +97,8 @@ test "new cells keep the rule that was chosen" {
 }
 
 test "the density changes by 5" {
-  expect [Setup.sparser, :denser].map(setup => after([:set_up(setup)]).game.density) == [25, 35]
+  expect [Setup.sparser, :denser].map(setup => after([:set_up(setup)]).free_play.game.density)
+    == [25, 35]
 }
 
 test "a wipe and the list of keys both pause" {
@@ -109,7 +112,7 @@ test "an undo in a challenge takes back that flip, and not free play's" {
 
 test "a preset scatters at its own density" {
   app = after([Action.set_up(:next_preset); 4])
-  expect app.sandbox().original.rule == Preset.maze.rule and app.game.density == 5
+  expect app.sandbox().original.rule == Preset.maze.rule and app.free_play.game.density == 5
   expect 5 <= app.sandbox().old_grid().population() <= 30
 }
 

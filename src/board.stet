@@ -21,7 +21,7 @@ fn visible(side: Side, room: Size, cursor: Size) -> List<Size> {
 }
 
 pub fn draw(edit frame: Frame, app: App) {
-  if app.is_close_up or app.round is not none {
+  if app.free_play.is_close_up or app.round is not none {
     draw_close_up(edit frame, app)
   } else {
     draw_overview(edit frame, app)

@@ -89,7 +89,7 @@ test "Ctrl-H brings back a game too, and neither Tab's choice nor the random num
 // cursor.
 type Snapshot = (Experiment, Int, Cell)
 
-fn snapshot(app: App) -> Snapshot { (app.sandbox(), app.game.density, app.cursor()) }
+fn snapshot(app: App) -> Snapshot { (app.sandbox(), app.free_play.game.density, app.cursor()) }
 
 // Presses one key, and does the same to `kept`, which has the newest game first.
 fn press_and_follow(edit player: Player, edit kept: List<Snapshot>, key: Str) {
@@ -99,8 +99,20 @@ fn press_and_follow(edit player: Player, edit kept: List<Snapshot>, key: Str) {
   is_free_play = before.round is none
   if key == backspace and is_free_play and not kept.is_empty() {
     expect snapshot(after) == kept.remove(0) and after.motion is :paused
-    expect (after.speed(), after.is_close_up, after.lens(), after.part, after.map() is none)
-      == (before.speed(), before.is_close_up, before.lens(), before.part, before.map() is none)
+    expect (
+      after.speed(),
+      after.free_play.is_close_up,
+      after.lens(),
+      after.free_play.part,
+      after.map() is none,
+    )
+      == (
+        before.speed(),
+        before.free_play.is_close_up,
+        before.lens(),
+        before.free_play.part,
+        before.map() is none,
+      )
     kept.push(snapshot(before))
   } else if key == backspace {
     expect after.notice is not none and snapshot(after) == snapshot(before)

@@ -34,7 +34,7 @@ fn setup(app: App) {
   ui.label("Rule: {Preset.of(chosen)?.title else "your own"}", style: Style { bold: true })
   for part in Part.all {
     var runs: List<Run> = [
-      Run { text: "{if part == app.part { ">" } else { " " }} {part.name.pad_end(9)}" },
+      Run { text: "{if part == app.free_play.part { ">" } else { " " }} {part.name.pad_end(9)}" },
     ]
     for count, is_chosen in chosen.counts(part) {
       runs.push(
@@ -50,7 +50,7 @@ fn setup(app: App) {
   }
 
   ui.label("Tab 0-8 edit  p presets", style: muted)
-  ui.label("Scatter: {app.game.density}% alive", style: Style { bold: true })
+  ui.label("Scatter: {app.free_play.game.density}% alive", style: Style { bold: true })
   ui.label("s again  [ ] density", style: muted)
 }
 
@@ -90,7 +90,7 @@ fn rule_line(notation: Str) {
 }
 
 fn legend(app: App) {
-  if app.map() is some(map) { return map_legend(map, app.is_close_up) }
+  if app.map() is some(map) { return map_legend(map, app.free_play.is_close_up) }
 
   ui.label("Showing {describe(app.lens())}")
   if app.lens() is not :both { return }
