@@ -57,10 +57,16 @@ pub type App {
   // Why the last action did nothing.
   pub readonly notice: Text? = none,
 }
+  // Time stands still while the map is on the screen.
+  claim if @round is none and @free_play.map_view.is_open { @motion is :paused }
+  // A challenge leaves free play alone, and so do the ways in and out of it.
+  claim every pub method {
+    if old @round is not none or @round is not none {
+      @free_play.is_same_but_for_cursor(old @free_play)
+    }
+  }
 
 pub fn App.new(seed: Int, room: Room, level: Level = 1) -> App {
-  claim pauses_for_map(result)
-
   var rng = random.new(seed)
   free_play = FreePlay.new(room, edit rng)
   App { rng, room, free_play, level }
@@ -120,8 +126,11 @@ fn App.next_level(self) -> Level {
   if @round is some(round) and round.is_won { @level + 1 } else { @level }
 }
 
-// Time stands still while the map is on the screen.
-spec fn pauses_for_map(app: App) -> Bool { app.map() is none or app.motion is :paused }
+spec fn App.has_challenge_of(self, before: App) -> Bool {
+  @round?.attempt.challenge == before.round?.attempt.challenge and @level == before.level
+}
+
+spec fn App.saw_answer(self) -> Bool { @round is some(round) and round.saw_answer }
 
 // Whether this action replaces free play's game with a new one.
 spec fn App.is_replaced_by(self, action: Action) -> Bool {
@@ -134,187 +143,102 @@ spec fn App.is_replaced_by(self, action: Action) -> Bool {
 }
 
 pub fn App.apply(edit self, action: Action) {
-  // App.new makes this true, and every change keeps it so.
-  claim if pauses_for_map(old self) { pauses_for_map(self) }
+  spec before = old self
 
-  // Free play is kept as it was during a challenge, and on the way in and out.
-  claim if old @round is not none or @round is not none { @sandbox() == (old self).sandbox() }
-
-  // So is every setting that a challenge doesn't show.
-  claim if old @round is not none or @round is not none {
-    @free_play.is_close_up == old @free_play.is_close_up
-      and @free_play.game.density == old @free_play.game.density
-      and @free_play.part == old @free_play.part
+  // Aiming and flipping. Both happen now in free play, and at generation 0 in a challenge.
+  spec aimed_at = if before.round is none { before.sandbox().generation() } else { 0 }
+  claim if action is :move(_, _) {
+    @motion is :paused and @experiment().generation() == aimed_at
   }
 
-  // Its speed and its choice of history come back as they were left.
-  claim if old @round is not none or @round is not none {
-    @free_play.playback == old @free_play.playback
-  }
-
-  // So does its map.
-  claim if (old @round is not none or @round is not none) and pauses_for_map(old self) {
-    @free_play.map_view == old @free_play.map_view
-  }
-
-  // Looking at the map changes neither history, nor the flip, nor the generation.
-  claim if action is :open_or_close_map | :on_map(_) {
-    @sandbox() == (old self).sandbox() and @round == old @round and @lens() == (old self).lens()
-  }
-
-  // The last map is only dropped for one of other cells, another rule or another look-ahead.
-  claim if old @free_play.map_view.last is some(before) {
-    @free_play.map_view.last is some(map)
-      and (map == before or not map.is_about(before.start.value, before.rule, before.look_ahead))
-  }
-
-  claim if not @free_play.map_view.is_open {
-    @free_play.map_view.last == old @free_play.map_view.last
-  }
-
-  // Only setting up or bringing back changes the old history, and only those, a flip or an undo
-  // change the new one.
-  claim if not (action is :set_up(_) | :bring_back) {
-    @sandbox().original.start == (old self).sandbox().original.start
-  }
-
-  claim if not (action is :set_up(_) | :bring_back | :flip | :undo_flip) {
-    is_same_setup(@sandbox(), (old self).sandbox())
-  }
-
-  // The cell that's flipped is the cursor's: now in free play, and at generation 0 in a challenge.
   claim if action is :flip {
     @experiment().change is some(change)
-      and change.cell == (old self).cursor()
-      and change.generation == if @round is none { (old self).sandbox().generation() } else { 0 }
+      and change.cell == before.cursor()
+      and change.generation == aimed_at
   }
 
   claim if action is :undo_flip { @experiment().change is none }
 
-  // Moving the cursor pauses. In a challenge it also goes back to generation 0.
-  claim if action is :move(_, _) {
-    @motion is :paused
-      and @experiment().generation()
-        == if @round is none { (old self).sandbox().generation() } else { 0 }
+  // What may change free play: its start and kept games, its rule, and its flip.
+  spec original = before.sandbox().original
+  claim if not before.is_replaced_by(action) and action is not :bring_back {
+    @sandbox().original.start == original.start
+      and @sandbox().original.rule == original.rule
+      and @free_play.kept == before.free_play.kept
   }
 
-  // A challenge is kept until it's left, or replaced by one under the rule of free play.
-  claim if not (action is :new_challenge | :leave_challenge) {
-    @round?.attempt.challenge == (old @round)?.attempt.challenge and @level == old @level
-  }
-
-  claim if @round != old @round and action is :new_challenge {
-    @round is some(round)
-      and round.puzzle().rule == @sandbox().original.rule
-      and @level == (old self).next_level()
-      and round.puzzle().deadline == min(@level + 1, 12)
-  }
-
-  claim if action is :leave_challenge { @round is none }
-
-  // A challenge begins with no hint, and only asking changes its hints.
-  claim if @round != old @round and action is :new_challenge {
-    @round is some(round) and round.hint is :not_asked
-  }
-
-  claim if old @round is some(before)
-      and not (action is :hint | :new_challenge | :leave_challenge) {
-    @round is some(round) and round.hint == before.hint
-  }
-
-  // The first asking gives the first hint, and the next gives the second.
-  claim if action is :hint and old @round is some(before) {
-    @round is some(round) and is_next_hint(before.hint, round.hint)
-  }
-
-  // Asking costs neither a try nor a level, whether that's been earned or is still to be.
-  claim if action is :hint {
-    @round?.tries == (old @round)?.tries
-      and @round?.saw_answer == (old @round)?.saw_answer
-      and @next_level() == (old self).next_level()
-  }
-
-  // It shows the marks, with no flip, and leaves the cursor where it is.
-  claim if action is :hint and @round is not none {
-    @experiment().generation() == 0
-      and @experiment().change is none
-      and @lens() is :both
-      and @motion is :paused
-      and @cursor() == (old self).cursor()
-  }
-
-  // A level that was earned is never lost.
-  claim @next_level() >= (old self).next_level()
-
-  // The answer is flipped at the cursor. It works, and is in the square of where to look.
-  claim if action is :answer and @round is some(round) {
-    round.shows_a_marked_solution() and @experiment().change?.cell == @cursor()
-  }
-
-  // Once the answer has been asked for, that challenge can't earn a level.
-  claim if action is :answer and @round is some(round) { round.saw_answer }
-  claim if old @round is some(before) and before.saw_answer and action is not :new_challenge {
-    @round?.saw_answer != false and @next_level() == (old self).next_level()
-  }
-
-  // Only solving a challenge raises the level, so leaving or skipping one keeps it.
-  claim if action is :new_challenge | :leave_challenge { @next_level() == (old self).next_level() }
-
-  // The rule is the one that was chosen, until a digit, a preset or bringing back changes it.
   claim if not (action is :set_up(:toggle(_) | :next_preset) | :bring_back) {
-    @sandbox().original.rule == (old self).sandbox().original.rule
+    @sandbox().original.rule == original.rule
   }
 
-  // Changing a neighbor count runs the same start again from generation 0, with no flip.
+  claim if not (action is :set_up(_) | :bring_back | :flip | :undo_flip) {
+    is_same_setup(@sandbox(), before.sandbox())
+  }
+
+  // Setting up keeps the game that it replaces. A digit runs the same start again, with no flip.
+  claim if before.is_replaced_by(action) { @free_play.has_kept_game_of(before.free_play) }
   claim if action is :set_up(:toggle(count)) and @round is none {
-    @sandbox().original.start.value == (old self).sandbox().original.start.value
-      and @sandbox().original.rule
-        == (old self).sandbox().original.rule.toggled(old @free_play.part, count)
+    @sandbox().original.start.value == original.start.value
+      and @sandbox().original.rule == original.rule.toggled(before.free_play.part, count)
       and @sandbox().generation() == 0
       and @sandbox().change is none
   }
 
-  // A game that's replaced is kept as the newest, and only the oldest of 20 makes room for it.
-  claim if (old self).is_replaced_by(action) {
-    @free_play.kept.size == min(old @free_play.kept.size + 1, 20)
-      and @free_play.kept[0].value == old @free_play.game
-      and every at in 1..@free_play.kept.size {
-        @free_play.kept[at] == (old @free_play.kept)[at - 1]
-      }
-  }
-
-  // No other action replaces a game or disturbs the kept ones, except bringing one back.
-  claim if not (old self).is_replaced_by(action) and action is not :bring_back {
-    @free_play.kept == old @free_play.kept
-      and @sandbox().original.start == (old self).sandbox().original.start
-      and @sandbox().original.rule == (old self).sandbox().original.rule
-  }
-
-  // That brings back exactly the newest, paused. It loses none: the one it leaves is the oldest.
-  spec can_bring_back = old @round is none and old @free_play.kept.size > 0
-  claim if action is :bring_back and can_bring_back {
-    @free_play.game == (old @free_play.kept)[0].value
-      and @motion is :paused
-      and @free_play.kept.size == old @free_play.kept.size
-      and @free_play.kept[@free_play.kept.size - 1].value == old @free_play.game
-      and every at in 1..@free_play.kept.size {
-        @free_play.kept[at - 1] == (old @free_play.kept)[at]
-      }
-  }
-
-  claim if action is :bring_back and not can_bring_back {
-    @notice is not none
-      and @free_play.kept == old @free_play.kept
-      and @free_play.game == old @free_play.game
-      and @cursor() == (old self).cursor()
-      and @motion == old @motion
-  }
-
+  // Bringing back restores a game, paused, or else only gives a notice.
   claim if action is :bring_back {
-    (@free_play.playback, @free_play.is_close_up)
-        == (old @free_play.playback, old @free_play.is_close_up)
-      and @free_play.map_view.is_open == old @free_play.map_view.is_open
-      and @round == old @round
+    @round == before.round
+      and if @round is none and before.free_play.kept.size > 0 {
+        @free_play.has_brought_back_from(before.free_play) and @motion is :paused
+      } else {
+        @free_play == before.free_play and @motion == before.motion and @notice is not none
+      }
+  }
+
+  // The map. Looking at it changes neither history, nor the flip, nor the generation.
+  claim if action is :open_or_close_map | :on_map(_) {
+    @sandbox() == before.sandbox() and @round == before.round and @lens() == before.lens()
+  }
+
+  claim @free_play.map_view.remembers(before.free_play.map_view)
+
+  // A challenge is kept until it's left, or replaced by one under the rule of free play.
+  claim if not (action is :new_challenge | :leave_challenge) { @has_challenge_of(before) }
+  claim if action is :leave_challenge { @round is none }
+  claim if action is :new_challenge and @round != before.round {
+    @round is some(round)
+      and @level == before.next_level()
+      and round.puzzle().rule == @sandbox().original.rule
+      and round.puzzle().deadline == min(@level + 1, 12)
+      and round.hint is :not_asked
+  }
+
+  // Only asking changes the hint. It costs no try, and shows the marks with the cursor where it is.
+  claim if not (action is :hint | :new_challenge | :leave_challenge) {
+    @round?.hint == before.round?.hint
+  }
+
+  claim if action is :hint and before.round is some(asked) {
+    @round is some(round)
+      and is_next_hint(asked.hint, round.hint)
+      and (round.tries, round.saw_answer, round.cursor)
+        == (asked.tries, asked.saw_answer, asked.cursor)
+      and @experiment().generation() == 0
+      and @experiment().change is none
+      and @lens() is :both
+      and @motion is :paused
+  }
+
+  // The answer is flipped at the cursor, works, and is in the square. It can't be unseen.
+  claim if action is :answer and @round is some(round) {
+    round.shows_a_marked_solution() and @experiment().change?.cell == @cursor() and round.saw_answer
+  }
+
+  claim if before.saw_answer() and action is not :new_challenge { @round is none or @saw_answer() }
+
+  // A level is never lost, and isn't earned by leaving, skipping, a hint or a seen answer.
+  claim @next_level() >= before.next_level()
+  claim if action is :new_challenge | :leave_challenge | :hint or before.saw_answer() {
+    @next_level() == before.next_level()
   }
 
   @notice = none
@@ -389,7 +313,6 @@ fn App.aim_or_say(edit self, found: Cell?, notice: Str) {
 pub fn App.work_on_map(edit self) {
   claim identical(self, App { ..old self, free_play: @free_play })
   claim @free_play.is_same_but_for_last_map(old @free_play)
-  claim if pauses_for_map(old self) { pauses_for_map(self) }
   claim if (old self).map() is none { @free_play.map_view.last == old @free_play.map_view.last }
 
   if @round is none { @free_play.work_on_map() }
@@ -402,25 +325,22 @@ pub fn App.speed(self) -> Int {
 
 // Call this `speed` times a second.
 pub fn App.tick(edit self) {
-  claim if pauses_for_map(old self) { pauses_for_map(self) }
-  claim @free_play.map_view == old @free_play.map_view and @free_play.kept == old @free_play.kept
-  claim is_same_setup(@sandbox(), (old self).sandbox())
-  claim if @round is not none { @sandbox() == (old self).sandbox() }
-  claim @free_play.playback == old @free_play.playback
-  claim @round?.attempt.challenge == (old @round)?.attempt.challenge
-  claim @level == old @level
-  claim if old @round is some(before) { @round is some(round) and round.hint == before.hint }
-  claim @next_level() >= (old self).next_level()
-  claim if old @round is some(before) and before.saw_answer {
-    @round?.saw_answer == true and @next_level() == (old self).next_level()
-  }
+  spec before = old self
+
+  // It sets nothing up, in free play or in a challenge.
+  claim @free_play.is_same_but_for_time(before.free_play)
+  claim @has_challenge_of(before) and @round?.hint == before.round?.hint
+
+  // A level is never lost, and isn't earned by a seen answer.
+  claim @next_level() >= before.next_level()
+  claim if before.saw_answer() { @saw_answer() and @next_level() == before.next_level() }
 
   // Time moves by one generation the way that was chosen, unless it's at the start or a deadline.
-  spec was = (old self).experiment().generation()
-  claim @experiment().generation() == match old @motion {
+  spec was = before.experiment().generation()
+  claim @experiment().generation() == match before.motion {
     :paused => was
     :rewinding => max(was - 1, 0)
-    :running => if old @round is some(before) and before.attempt.is_at_deadline() {
+    :running => if before.round is some(round) and round.attempt.is_at_deadline() {
       was
     } else {
       was + 1
@@ -475,12 +395,16 @@ fn App.aim(edit self, cell: Cell) {
 }
 
 fn App.flip(edit self) {
+  proved require @map() is none
+
   if edit @round is some(round) { round.try_flip(round.cursor) } else { @free_play.flip() }
 
   @watch()
 }
 
 fn App.watch(edit self) {
+  proved require @map() is none
+
   @playback().lens = :both
   @motion = :running
 }
@@ -520,8 +444,8 @@ fn App.new_challenge(edit self) {
 fn App.leave_challenge(edit self) {
   if @round is none { return }
   @level = @next_level()
-  @round = none
-  @aim(@sandbox().change?.cell else @sandbox().old_grid().center())
+  (@round, @motion) = (none, :paused)
+  @free_play.aim(@sandbox().change?.cell else @sandbox().old_grid().center())
 }
 
 fn App.hint(edit self) {

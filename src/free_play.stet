@@ -1,6 +1,6 @@
 // Everything that belongs to free play: its game, the games that were replaced, and its map.
 import random { Rng }
-import ./experiment { Experiment }
+import ./experiment { Experiment, is_same_setup }
 import ./grid { Cell, Grid, Percent, Side }
 import ./map_view { MapView }
 import ./playback { Playback }
@@ -44,14 +44,6 @@ pub type FreePlay {
   pub is_close_up: Bool = false,
 }
   claim @map_view.is_current(@game.experiment.original)
-
-// Whether nothing differs but the last map.
-pub spec fn FreePlay.is_same_but_for_last_map(self, other: FreePlay) -> Bool {
-  @game == other.game
-    and identical(self, FreePlay { ..other, map_view: @map_view })
-    and @map_view.is_open == other.map_view.is_open
-    and @map_view.look_ahead == other.map_view.look_ahead
-}
 
 pub fn FreePlay.new(room: Room, edit rng: Rng) -> FreePlay {
   grid = Grid.scattered(room.0, room.1, first_preset.density, edit rng)
@@ -129,4 +121,48 @@ fn FreePlay.switch_to(edit self, take game: Game) -> Frozen<Game> {
   left = replace(edit @game, game)
   @map_view.follow(@game.experiment.original)
   Frozen.of(left)
+}
+
+// The rest of this file is what App claims of free play, as it compares before and after.
+
+spec fn FreePlay.is_same_but_for_game(self, before: FreePlay) -> Bool {
+  @map_view == before.map_view and identical(self, FreePlay { ..before, game: @game })
+}
+
+pub spec fn FreePlay.is_same_but_for_cursor(self, before: FreePlay) -> Bool {
+  @is_same_but_for_game(before)
+    and @game.experiment == before.game.experiment
+    and @game.density == before.game.density
+}
+
+pub spec fn FreePlay.is_same_but_for_time(self, before: FreePlay) -> Bool {
+  @is_same_but_for_game(before)
+    and is_same_setup(@game.experiment, before.game.experiment)
+    and (@game.density, @game.cursor) == (before.game.density, before.game.cursor)
+}
+
+pub spec fn FreePlay.is_same_but_for_last_map(self, before: FreePlay) -> Bool {
+  @game == before.game
+    and identical(self, FreePlay { ..before, map_view: @map_view })
+    and @map_view.is_open == before.map_view.is_open
+    and @map_view.look_ahead == before.map_view.look_ahead
+}
+
+// The game that was replaced is kept as the newest, and only the oldest of 20 makes room for it.
+pub spec fn FreePlay.has_kept_game_of(self, before: FreePlay) -> Bool {
+  @kept.size == min(before.kept.size + 1, 20)
+    and @kept[0].value == before.game
+    and every at in 1..@kept.size { @kept[at] == before.kept[at - 1] }
+}
+
+// Exactly the newest game is back, and the settings stay. None is lost, since the one that was left
+// is now the oldest.
+pub spec fn FreePlay.has_brought_back_from(self, before: FreePlay) -> Bool {
+  before.kept.size > 0
+    and @kept.size == before.kept.size
+    and @game == before.kept[0].value
+    and @kept[@kept.size - 1].value == before.game
+    and (every at in 1..@kept.size { @kept[at - 1] == before.kept[at] })
+    and (@playback, @is_close_up, @part) == (before.playback, before.is_close_up, before.part)
+    and @map_view.is_open == before.map_view.is_open
 }

@@ -31,6 +31,17 @@ pub spec fn MapView.is_current(self, history: History) -> Bool {
   }
 }
 
+// The last map is only dropped while the map is open, and for one of other cells, another rule or
+// another look-ahead.
+pub spec fn MapView.remembers(self, before: MapView) -> Bool {
+  @last == before.last
+    or (@is_open
+      and @last is some(map)
+      and if before.last is some(dropped) {
+        not map.is_about(dropped.start.value, dropped.rule, dropped.look_ahead)
+      })
+}
+
 pub fn MapView.shown(self) -> read FlipMap? {
   if @is_open and @last is some(map) { map } else { none }
 }
