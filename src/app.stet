@@ -121,10 +121,13 @@ pub fn App.is_cursor_on_life(self) -> Bool {
 
 // The level of the next challenge to be started.
 fn App.next_level(self) -> Level {
-  claim result == @level + Int(@round?.is_won == true)
+  claim result == @level_reached()
 
   if @round is some(round) and round.is_won { @level + 1 } else { @level }
 }
+
+// Winning a challenge is worth one level.
+spec fn App.level_reached(self) -> Int { @level + Int(@round?.is_won == true) }
 
 spec fn App.has_challenge_of(self, before: App) -> Bool {
   @round?.attempt.challenge == before.round?.attempt.challenge and @level == before.level
@@ -206,7 +209,7 @@ pub fn App.apply(edit self, action: Action) {
   claim if action is :leave_challenge { @round is none }
   claim if action is :new_challenge and @round != before.round {
     @round is some(round)
-      and @level == before.next_level()
+      and @level == before.level_reached()
       and round.puzzle().rule == @sandbox().original.rule
       and round.puzzle().deadline == min(@level + 1, 12)
       and round.hint is :not_asked
@@ -236,9 +239,9 @@ pub fn App.apply(edit self, action: Action) {
   claim if before.saw_answer() and action is not :new_challenge { @round is none or @saw_answer() }
 
   // A level is never lost, and isn't earned by leaving, skipping, a hint or a seen answer.
-  claim @next_level() >= before.next_level()
+  claim @level_reached() >= before.level_reached()
   claim if action is :new_challenge | :leave_challenge | :hint or before.saw_answer() {
-    @next_level() == before.next_level()
+    @level_reached() == before.level_reached()
   }
 
   @notice = none
@@ -332,8 +335,8 @@ pub fn App.tick(edit self) {
   claim @has_challenge_of(before) and @round?.hint == before.round?.hint
 
   // A level is never lost, and isn't earned by a seen answer.
-  claim @next_level() >= before.next_level()
-  claim if before.saw_answer() { @saw_answer() and @next_level() == before.next_level() }
+  claim @level_reached() >= before.level_reached()
+  claim if before.saw_answer() { @saw_answer() and @level_reached() == before.level_reached() }
 
   // Time moves by one generation the way that was chosen, unless it's at the start or a deadline.
   spec was = before.experiment().generation()
