@@ -148,7 +148,7 @@ spec fn App.is_replaced_by(self, action: Action) -> Bool {
 pub fn App.apply(edit self, action: Action) {
   spec before = old self
 
-  // Aiming and flipping. Both happen now in free play, and at generation 0 in a challenge.
+  // Flips: aiming and flipping happen now in free play, and at generation 0 in a challenge.
   spec aimed_at = if before.round is none { before.sandbox().generation() } else { 0 }
   claim if action is :move(_, _) {
     @motion is :paused and @experiment().generation() == aimed_at
@@ -162,7 +162,7 @@ pub fn App.apply(edit self, action: Action) {
 
   claim if action is :undo_flip { @experiment().change is none }
 
-  // What may change free play: its start and kept games, its rule, and its flip.
+  // Free play: only replacing a game or bringing one back changes its start or the kept games.
   spec original = before.sandbox().original
   claim if not before.is_replaced_by(action) and action is not :bring_back {
     @sandbox().original.start == original.start
@@ -170,10 +170,12 @@ pub fn App.apply(edit self, action: Action) {
       and @free_play.kept == before.free_play.kept
   }
 
+  // Only a digit, a preset or bringing back changes its rule.
   claim if not (action is :set_up(:toggle(_) | :next_preset) | :bring_back) {
     @sandbox().original.rule == original.rule
   }
 
+  // Only setting up, bringing back, a flip or an undo changes its flip.
   claim if not (action is :set_up(_) | :bring_back | :flip | :undo_flip) {
     is_same_setup(@sandbox(), before.sandbox())
   }
@@ -197,14 +199,14 @@ pub fn App.apply(edit self, action: Action) {
       }
   }
 
-  // The map. Looking at it changes neither history, nor the flip, nor the generation.
+  // The map: looking at it changes neither history, nor the flip, nor the generation.
   claim if action is :open_or_close_map | :on_map(_) {
     @sandbox() == before.sandbox() and @round == before.round and @lens() == before.lens()
   }
 
   claim @free_play.map_view.remembers(before.free_play.map_view)
 
-  // A challenge is kept until it's left, or replaced by one under the rule of free play.
+  // Challenges: one is kept until it's left, or replaced by one under the rule of free play.
   claim if not (action is :new_challenge | :leave_challenge) { @has_challenge_of(before) }
   claim if action is :leave_challenge { @round is none }
   claim if action is :new_challenge and @round != before.round {
@@ -215,7 +217,7 @@ pub fn App.apply(edit self, action: Action) {
       and round.hint is :not_asked
   }
 
-  // Only asking changes the hint. It costs no try, and shows the marks with the cursor where it is.
+  // Hints: only asking changes them. It costs no try, shows the marks, and leaves the cursor alone.
   claim if not (action is :hint | :new_challenge | :leave_challenge) {
     @round?.hint == before.round?.hint
   }
@@ -231,14 +233,14 @@ pub fn App.apply(edit self, action: Action) {
       and @motion is :paused
   }
 
-  // The answer is flipped at the cursor, works, and is in the square. It can't be unseen.
+  // The answer: it's flipped at the cursor, works, and is in the square. It can't be unseen.
   claim if action is :answer and @round is some(round) {
     round.shows_a_marked_solution() and @experiment().change?.cell == @cursor() and round.saw_answer
   }
 
   claim if before.saw_answer() and action is not :new_challenge { @round is none or @saw_answer() }
 
-  // A level is never lost, and isn't earned by leaving, skipping, a hint or a seen answer.
+  // Levels: one is never lost, and isn't earned by leaving, skipping, a hint or a seen answer.
   claim @level_reached() >= before.level_reached()
   claim if action is :new_challenge | :leave_challenge | :hint or before.saw_answer() {
     @level_reached() == before.level_reached()
@@ -309,6 +311,8 @@ fn App.use_map(edit self, action: MapAction) {
 }
 
 fn App.aim_or_say(edit self, found: Cell?, notice: Str) {
+  proved require if found is some(cell) { @sandbox().old_grid().has(cell) }
+
   if found is some(cell) { @free_play.aim(cell) } else { @notice = notice }
 }
 
@@ -391,7 +395,7 @@ fn App.go_back(edit self) {
 }
 
 fn App.aim(edit self, cell: Cell) {
-  require @experiment().old_grid().has(cell)
+  proved require @experiment().old_grid().has(cell)
 
   if edit @round is some(round) { round.aim(cell) } else { @free_play.aim(cell) }
   @motion = :paused

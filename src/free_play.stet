@@ -58,7 +58,7 @@ pub fn FreePlay.go_to(edit self, generation: Size) {
 }
 
 pub fn FreePlay.aim(edit self, cell: Cell) {
-  require @game.experiment.old_grid().has(cell)
+  proved require @game.experiment.old_grid().has(cell)
 
   @game.cursor = cell
 }
@@ -78,7 +78,9 @@ pub fn FreePlay.work_on_map(edit self) { @map_view.work(@game.cursor) }
 pub fn FreePlay.can_draw(self) -> Bool { @game.experiment.generation() == 0 }
 
 pub fn FreePlay.set_up(edit self, setup: Setup, room: Room, edit rng: Rng) {
-  require setup is not :draw or @can_draw()
+  proved require setup is not :draw or @can_draw()
+  claim if setup is not :switch_part { @has_kept_game_of(old self) }
+  claim @map_view.remembers(old @map_view)
 
   history = @game.experiment.original
   (current, density) = (history.rule, @game.density)
@@ -109,7 +111,7 @@ fn FreePlay.begin(edit self, take start: Grid, rule: Rule, density: Percent) {
 }
 
 pub fn FreePlay.bring_back(edit self) {
-  require not @kept.is_empty()
+  proved require not @kept.is_empty()
 
   newest = @kept.remove(0)
   left = @switch_to(newest.value)

@@ -60,6 +60,10 @@ pub fn MapView.change_look_ahead(edit self, history: History) {
 
 // Begins an open map again, unless its cells, rule and look-ahead are still the right ones.
 pub fn MapView.follow(edit self, history: History) {
+  claim @is_current(history) and @remembers(old self)
+  claim @is_open == old @is_open and @look_ahead == old @look_ahead
+  claim if (old self).is_current(history) { self == old self }
+
   if not @is_open { return }
 
   look_ahead = look_aheads[@look_ahead]

@@ -30,6 +30,7 @@ pub type Round {
   claim every method {
     if @is_won != old @is_won { @is_won and @attempt.is_solved() and not @saw_answer }
   }
+  claim every method except [go_to] { @is_won == old @is_won }
   claim every method except [show_answer] { @saw_answer == old @saw_answer }
   claim every method except [give_hint] { @hint == old @hint }
 
@@ -75,10 +76,10 @@ pub fn Round.go_to(edit self, generation: Size) {
 
 // The flip is made at generation 0, so that's the grid to aim at.
 pub fn Round.aim(edit self, cell: Cell) {
-  require @puzzle().start.value.has(cell)
+  proved require @puzzle().start.value.has(cell)
 
   @cursor = cell
-  @go_to(0)
+  @attempt.go_to(0)
 }
 
 pub fn Round.try_flip(edit self, cell: Cell) {
