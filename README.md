@@ -80,13 +80,13 @@ A cell that's alive only in the new history is `++`, or `#+` in the patch. One t
 A key that's held with Alt does nothing, except close the list of keys. That goes for `q` and Ctrl-C too. Terminals send an Alt key as Esc and then that key, so an Esc that's followed by another key within 50 ms may count as Alt. Alt-Esc arrives as Esc twice, so it does leave a challenge.
 
 ## What's proved
-The compiler proves these for every grid, rule and flip. `stet prove --list-claims` lists the exact claims.
+The compiler proves these of what the game works out, for every grid, rule and flip. `stet prove --list-claims` lists the exact claims.
 
 - **The histories.** Every cell follows the rule, on a grid that wraps, however you step and rewind. A flip changes one cell of the new history, and nothing of the old. Differences never spread faster than one cell per generation.
 - **The verdict.** The count of cells that differ is exact. A change is judged healed exactly when the grids are identical, and taken over exactly while 12 or more regions hold a difference.
 - **The map.** Each outcome is the verdict that you'd get by making that flip and running that far. An open map is always about the old history's present cells, and using it changes neither history.
-- **Bringing back.** A game that's replaced is kept, it comes back exactly, and bringing it back loses no other.
-- **Challenges.** From 1 to 20 flips solve each challenge, and the count of them is exact. You're told "Solved" exactly when your flip leaves the patch as asked and you haven't seen the answer. Only that earns a level, and a level is never lost. Nothing that you do in a challenge changes free play's histories, settings or map.
+- **Bringing back.** A game that's replaced is kept as the newest of up to 20. It comes back exactly, and bringing it back loses no other.
+- **Challenges.** From 1 to 20 flips solve each challenge, and the count of them is exact. A challenge is judged solved exactly when your flip leaves the patch as asked. Only solving it before you've seen the answer earns a level, and a level is never lost. A challenge changes nothing of free play, apart from pausing it and moving the cursor.
 - **Hints.** The square of where to look always holds a flip that works, and the answer is one of those. A hint never moves, the second lies within the first, and neither costs a try or a level.
 - **The cells.** Zoomed out, on a grid that fits the window, a cell is only ever drawn in its own place and color. In a challenge with both histories showing, the characters that are chosen for a cell away from the cursor tell which histories it's alive in, and whether it's in the patch.
 
