@@ -1,8 +1,10 @@
-// Chooses how each cell is drawn, from the colors and characters in palette.stet.
+// Chooses how each cell is drawn, from the colors and characters in palette.stet. Some functions
+// are inline because they run for every cell of every frame.
 part tile_proofs
 
 import extra/tui { Color, Style }
 import ./app { App }
+import ./experiment { Experiment }
 import ./flip_map { FlipMap }
 import ./grid { Cell }
 import ./palette { Kind, Look, Mark }
@@ -28,7 +30,7 @@ pub fn overview_color(app: App, cell: Cell) -> Color {
   }
 }
 
-pub fn close_up_tile(app: App, cell: Cell) -> (Text, Style) {
+pub inline fn close_up_tile(app: App, cell: Cell) -> (Text, Style) {
   if shows_cursor(app, cell) {
     (palette.cursor_glyph, cursor_style(app, cell))
   } else if app.map() is some(map) {
@@ -59,7 +61,7 @@ pub table kind_of(outcome: Outcome?) -> Kind {
   none                 => :unknown
 }
 
-fn history_tile(app: App, cell: Cell) -> (Str, Style) {
+inline fn history_tile(app: App, cell: Cell) -> (Str, Style) {
   seen = look(app, cell)
   is_in_patch = app.round is some(round) and round.puzzle().is_in_patch(cell)
   if shows_mark(app, cell) and mark_for(seen, is_in_patch) is some(mark) {
@@ -71,7 +73,7 @@ fn history_tile(app: App, cell: Cell) -> (Str, Style) {
   }
 }
 
-fn look(app: App, cell: Cell) -> Look {
+inline fn look(app: App, cell: Cell) -> Look {
   // A cell's look tells just which of the histories that are showing it's alive in.
   claim if app.lens() is :both {
     (result is :alive | :only_old) == app.experiment().old_grid().is_alive(cell)
@@ -95,14 +97,13 @@ fn look(app: App, cell: Cell) -> Look {
       (true, true) => :alive
       (false, true) => :only_new
       (true, false) => :only_old
-      (false, false) => if is_shaded(app, cell) { :in_reach } else { :dead }
+      (false, false) => if is_shaded(experiment, cell) { :in_reach } else { :dead }
     }
   }
 }
 
 // The shade shows where a difference could have traveled by now.
-fn is_shaded(app: App, cell: Cell) -> Bool {
-  experiment = app.experiment()
+fn is_shaded(experiment: Experiment, cell: Cell) -> Bool {
   (some(flip), some(age)) = (experiment.change?.cell, experiment.age()) else return false
   experiment.old_grid().distance(flip, cell) <= age
 }
